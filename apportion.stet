@@ -2,7 +2,7 @@
 
 pub module
 
-part priority
+part priority, refusing
 
 import ./wide
 
@@ -17,3 +17,38 @@ import ./wide
 // A first unit's divisor is 0 in the last three. That claim beats any with a larger divisor, and
 // the heavier of two such claims wins. A weight of 0 has the weakest claim of all, in every method.
 pub type Method = dhondt | sainte_lague | huntington_hill | dean | adams
+
+// A maximum of none is no limit.
+pub data Claimant { weight: Int, minimum: Int = 0, maximum: Int? = none }
+
+// Why a request can't be met. If several reasons apply, a negative total comes first, then the
+// fault of the first claimant who has one, and then the rest.
+pub type Refusal =
+  | negative_total
+  // These three hold the claimant's index in the list.
+  | negative_weight(Size)
+  | negative_minimum(Size)
+  | maximum_below_minimum(Size)
+  // Holds the sum of the minimums, which may be too large for an Int.
+  | total_below_minimums(i128)
+  // Holds the sum of the maximums.
+  | total_above_maximums(Int)
+  | no_claimants
+
+Refusal is Shown {
+  fn text(self) -> Text {
+    match self {
+      :negative_total => "the total is negative"
+      :negative_weight(at) => "the claimant at index {at} has a negative weight"
+      :negative_minimum(at) => "the claimant at index {at} has a negative minimum"
+      :maximum_below_minimum(at) => "the claimant at index {at} has a maximum below its minimum"
+      :total_below_minimums(needed) =>
+        "the minimums add up to {needed}, which is more than the total"
+      :total_above_maximums(room) => "the maximums add up to {room}, which is less than the total"
+      :no_claimants => "there are units to hand out, but no claimants"
+    }
+  }
+}
+
+// The most that this claimant could ever get. No total is larger than the largest Int.
+fn Claimant.limit(self) -> Int { @maximum else Int.max_value() }

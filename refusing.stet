@@ -1,0 +1,20 @@
+// Decides whether a request can be met.
+
+part of apportion
+
+fn check_request(total: Int, claimants: [Claimant]) fails Refusal {
+  if total < 0 { fail :negative_total }
+
+  var needed: i128 = 0, room: i128 = 0
+  for at, claimant in claimants {
+    if claimant.weight < 0 { fail :negative_weight(at) }
+    if claimant.minimum < 0 { fail :negative_minimum(at) }
+    if claimant.limit() < claimant.minimum { fail :maximum_below_minimum(at) }
+    needed += claimant.minimum
+    room += claimant.limit()
+  }
+
+  if total < needed { fail :total_below_minimums(needed) }
+  if total > 0 and claimants.is_empty() { fail :no_claimants }
+  if total > room { fail :total_above_maximums(Int(room)) }
+}
