@@ -2,7 +2,7 @@
 
 pub module
 
-part priority, refusing
+part handing_out, priority, refusing
 
 import ./wide
 
@@ -48,6 +48,17 @@ Refusal is Shown {
       :no_claimants => "there are units to hand out, but no claimants"
     }
   }
+}
+
+// Returns each claimant's share of the total, in the order that they're listed.
+//
+// The shares are those you'd get by starting everyone at their minimum, and giving each further
+// unit to the strongest claim that's below its maximum. A tie goes to whoever is listed first.
+pub fn allot(total: Int, claimants: [Claimant], method: Method) -> List<Int> fails Refusal {
+  check_request(total, claimants)
+  var shares = claimants.map(claimant => claimant.minimum)
+  hand_out_rest(edit shares, total, claimants, method)
+  shares
 }
 
 // The most that this claimant could ever get. No total is larger than the largest Int.
