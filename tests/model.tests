@@ -1,0 +1,108 @@
+// Compares the package with a slow model, which is written from the spec's words and the textbook
+// divisors. It uses big integers, and none of the package's code.
+
+import apportion { Claimant, Method }
+import big { Integer }
+
+// The square of the divisor, as a numerator and a denominator.
+fn squared_divisor(method: Method, held: Int) -> (Integer, Integer) {
+  n = Integer.from_int(held)
+  next = n.add_int(1)
+  one = Integer.from_int(1)
+  match method {
+    :dhondt => (next.pow(2), one)
+    :sainte_lague => (n.add(next).pow(2), Integer.from_int(4))    // the arithmetic mean
+    :huntington_hill => (n.mul(next), one)                        // the geometric mean
+    :dean => (n.mul(next).mul_int(2).pow(2), n.add(next).pow(2))  // the harmonic mean
+    :adams => (n.pow(2), one)
+  }
+}
+
+fn is_stronger(method: Method, weight: Int, held: Int, other_weight: Int, other_held: Int) -> Bool {
+  (top, bottom) = squared_divisor(method, held)
+  (other_top, other_bottom) = squared_divisor(method, other_held)
+  if weight == 0 or other_weight == 0 or (top.is_zero() and other_top.is_zero()) {
+    return weight > other_weight
+  }
+
+  ours = Integer.from_int(weight).pow(2).mul(bottom).mul(other_top)
+  theirs = Integer.from_int(other_weight).pow(2).mul(other_bottom).mul(top)
+  ours.compare(theirs) > 0
+}
+
+// Returns who gets the next unit, or none if everyone is at their maximum.
+fn next_winner(claimants: [Claimant], method: Method, shares: [Int]) -> Int? {
+  var winner: Int? = none
+  for at, claimant in claimants {
+    if claimant.maximum == shares[at] { continue }
+    if winner is some(best)
+        and not is_stronger(
+          method,
+          claimant.weight,
+          shares[at],
+          claimants[best].weight,
+          shares[best],
+        ) {
+      continue
+    }
+
+    winner = at
+  }
+
+  winner
+}
+
+// Tries each total from the sum of the minimums up, until it's tried `count` or everyone is full.
+fn expect_model_shares(claimants: [Claimant], method: Method, count: Int) {
+  var shares = claimants.map(claimant => claimant.minimum)
+  for _ in 0..count {
+    total = shares.sum()
+    expect apportion.allot(total, claimants, method) == shares
+    winner = next_winner(claimants, method, shares) else {
+      expect apportion.allot(total + 1, claimants, method) fails :total_above_maximums(_)
+        | :no_claimants
+      return
+    }
+
+    shares[winner] += 1
+  }
+}
+
+type Count = Int where it >= 0
+type Few = Int where 0 <= it <= 12
+type Sketch<Weight> { weight: Weight, minimum: Few, room: Few? }
+
+fn claimant_of(weight: Int, minimum: Int, room: Int?) -> Claimant {
+  Claimant { weight, minimum, maximum: room.map(extra => minimum + extra) }
+}
+
+test "small weights, which often tie, get the model's shares" (
+  sketches: List<Sketch<Few>>,
+  method: Method,
+) {
+  claimants = sketches.map(sketch => claimant_of(sketch.weight, sketch.minimum, sketch.room))
+  expect_model_shares(claimants, method, 60)
+}
+
+test "weights of any size get the model's shares" (sketches: List<Sketch<Count>>, method: Method) {
+  claimants = sketches.map(sketch => claimant_of(sketch.weight, sketch.minimum, sketch.room))
+  expect_model_shares(claimants, method, 60)
+}
+
+test "every small world of three claimants gets the model's shares" {
+  method = each(Method.all)
+  var kinds = List<Claimant>()
+  for weight in [0, 1, 3] {
+    kinds.extend([
+      claimant_of(weight, 0, none),
+      claimant_of(weight, 2, 0),
+      claimant_of(weight, 1, 3),
+    ])
+  }
+
+  for a in kinds {
+    for b in kinds {
+      for c in kinds { expect_model_shares([a, b, c], method, 12) }
+    }
+  }
+}
