@@ -2,7 +2,7 @@
 
 pub module
 
-part handing_out, priority, refusing
+part handing_out, head_start, priority, refusing
 
 import ./wide
 
@@ -54,9 +54,10 @@ Refusal is Shown {
 //
 // The shares are those you'd get by starting everyone at their minimum, and giving each further
 // unit to the strongest claim that's below its maximum. A tie goes to whoever is listed first.
+// For n claimants it takes time in proportion to n log n, however large the total is.
 pub fn allot(total: Int, claimants: [Claimant], method: Method) -> List<Int> fails Refusal {
   check_request(total, claimants)
-  var shares = claimants.map(claimant => claimant.minimum)
+  var shares = head_start(total, claimants)
   hand_out_rest(edit shares, total, claimants, method)
   shares
 }

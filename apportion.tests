@@ -60,3 +60,16 @@ test "a request that can't be met gets no shares" {
   expect allot(3, [Claimant { weight: 1, maximum: 2 }], :dhondt) fails :total_above_maximums(2)
   expect allot(0, [], :dhondt) == []
 }
+
+test "the largest total is divided at once" {
+  method = each(Method.all)
+  most = Int.max_value()
+  seventh = most / 7  // There's no remainder.
+  expect allot(most, weighing([1, 2, 4]), method) == [seventh, 2 * seventh, 4 * seventh]
+  expect allot(most, weighing([most, most]), method) == [most / 2 + 1, most / 2]
+  expect allot(most, weighing([1]), method) == [most]
+  expect allot(most, weighing([0, 0]), method) == [most, 0]
+
+  capped = [Claimant { weight: 0, maximum: 1 << 62 }, Claimant { weight: 5, maximum: 9 }]
+  expect allot(most, capped + weighing([0]), method) == [1 << 62, 9, most - (1 << 62) - 9]
+}

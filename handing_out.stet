@@ -26,8 +26,12 @@ fn hand_out_rest(edit shares: [Int], total: Count, claimants: [Claimant], method
   while left > 0 {
     best = bids.peek() else panic("units are only left if there are claimants")
     at = best.at
-    shares[at] += 1
-    left -= 1
+
+    // A weightless claim doesn't weaken as it's met, so once it wins, it wins until it's full.
+    claimant = claimants[at]
+    units = if claimant.weight == 0 { min(left, claimant.limit() - shares[at]) } else { 1 }
+    shares[at] += units
+    left -= units
     bids.replace_first(next_bid(claimants, method, at, shares[at]), beats)
   }
 }

@@ -106,3 +106,39 @@ test "every small world of three claimants gets the model's shares" {
     }
   }
 }
+
+// The model can't count up to a large total. But it can say who gets the unit after one, and that
+// no unit was given ahead of a stronger claim, which only one set of shares satisfies.
+test "a total of any size gets the model's shares" (
+  sketches: List<(Count, Count, Count?)>,
+  extra: Count,
+  method: Method,
+) {
+  // The minimums and the extra units each take up to half of an Int.
+  claimants = sketches.map(((weight, minimum, room)) => {
+    claimant_of(weight, minimum / 2 / sketches.size, room.map(units => units / 2))
+  })
+
+  var total = claimants.sum(claimant => claimant.minimum) + extra / 2
+  shares = apportion.allot(total, claimants, method) catch _ {
+    expect claimants.all(claimant => claimant.maximum is not none)
+    expect claimants.sum(claimant => i128(claimant.maximum else 0)) < total
+    return
+  }
+
+  expect shares.sum() == total
+  for at, claimant in claimants {
+    expect claimant.minimum <= shares[at] <= (claimant.maximum else total)
+    if shares[at] == claimant.minimum { continue }
+
+    var with_last_unit_returned = copy shares
+    with_last_unit_returned[at] -= 1
+    expect next_winner(claimants, method, with_last_unit_returned) == at
+  }
+
+  if next_winner(claimants, method, shares) is some(winner) {
+    var grown = copy shares
+    grown[winner] += 1
+    expect apportion.allot(total + 1, claimants, method) == grown
+  }
+}

@@ -1,0 +1,42 @@
+// Skips the unit-by-unit work for a large total, by finding shares that everyone is sure to get.
+//
+// Pick a rate of units per weight, and call weight * rate, rounded down and kept within the limits,
+// a claimant's quota. Every method's divisor is between n and n + 1. So while anyone is short of
+// their quota, nobody can get more than one unit past theirs. If the quotas leave a unit to spare
+// for each claimant, then, the units can't run out before everyone has reached their quota.
+
+part of apportion
+
+// A rate counts in steps of 1 / 2^63. That's fine enough that one step moves no quota by more than
+// a unit, and at the highest rate, a weight of 1 has reached any limit.
+const rate_scale: i128 = 1 << 63
+const rate_end: i128 = 1 << 126
+
+type Rate = i128 where 0 <= it < rate_end
+
+fn Claimant.quota(self, rate: Rate) -> Int {
+  // The rate is split, since its product with the weight may not fit in an i128.
+  weight = i128(@weight)
+  units = weight * (rate / rate_scale) + weight * (rate % rate_scale) / rate_scale
+  Int(max(min(units, @limit()), @minimum))
+}
+
+fn sum_of_quotas(claimants: [Claimant], rate: Rate) -> i128 {
+  var sum: i128 = 0
+  for claimant in claimants { sum += claimant.quota(rate) }
+  sum
+}
+
+// Returns shares that are at most the final ones. They leave no more than two units a claimant to
+// hand out, unless everyone who has any weight is already full.
+fn head_start(total: Count, claimants: [Claimant]) -> List<Int> {
+  // A binary search. The rate `low` is safe to start from, and `high` isn't.
+  var low: Rate = 0, high = rate_end, left = total - sum_of_quotas(claimants, 0)
+  while high - low > 1 and left > 2 * claimants.size {
+    middle = low + (high - low) / 2
+    spare = total - sum_of_quotas(claimants, middle)
+    if spare >= claimants.size { (low, left) = (middle, spare) } else { high = middle }
+  }
+
+  claimants.map(claimant => claimant.quota(low))
+}
