@@ -2,7 +2,8 @@
 
 pub module
 
-part handing_out, head_start, priority, refusing
+part handing_out, head_start, priority, refusing, rules
+part proofs/strength
 
 import ./wide
 

@@ -10,6 +10,9 @@ type Priority { numerator: wide.Numerator, denominator: wide.Denominator }
 
 // The strength of a claim to one more unit.
 fn Method.priority(self, weight: Count, held: Count) -> Priority {
+  claim result.numerator == top(self, weight, held)
+  claim result.denominator == bottom(self, weight, held)
+
   // Without this, a first unit could have the priority 0 / 0.
   if weight == 0 { return Priority { numerator: 0, denominator: 1 } }
 
@@ -27,6 +30,10 @@ fn Method.priority(self, weight: Count, held: Count) -> Priority {
 type Comparison = weaker | tied | stronger
 
 fn Priority.compare(self, other: Priority) -> Comparison {
+  claim (result == :stronger)
+    == exceeds(@numerator, @denominator, other.numerator, other.denominator)
+  claim (result == :weaker) == exceeds(other.numerator, other.denominator, @numerator, @denominator)
+
   if @denominator == 0 and other.denominator == 0 { return comparison(@numerator, other.numerator) }
 
   comparison(
@@ -37,4 +44,12 @@ fn Priority.compare(self, other: Priority) -> Comparison {
 
 fn comparison<T: Ordered>(ours: T, theirs: T) -> Comparison {
   if ours < theirs { :weaker } else if theirs < ours { :stronger } else { :tied }
+}
+
+// Comparing two priorities gives the answer that exact arithmetic does.
+pub proof fn priorities_are_exact(method: Method, w: Count, n: Count, v: Count, m: Count) {
+  claim (method.priority(w, n).compare(method.priority(v, m)) == :stronger)
+    == is_stronger(method, w, n, v, m)
+
+  fractions_compare_strengths(method, w, n, v, m)
 }

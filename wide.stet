@@ -10,6 +10,8 @@ pub type Denominator = i128 where 0 <= it < 1 << 126
 // Returns the product as `(high, low)`, which stands for high * 2^126 + low. Two such pairs compare
 // as their products do.
 pub fn product(a: Numerator, b: Denominator) -> (i128, i128) {
+  claim result.0 * (1 << 126) + result.1 == a * b and 0 <= result.1 < 1 << 126
+
   if a < digit_base and b < digit_base { return (0, a * b) }
 
   // This is long multiplication with two digits. They have 63 bits, since an i128 is signed.

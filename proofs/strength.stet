@@ -1,0 +1,38 @@
+// Facts about the strength of a claim, most of which come from treating it as a fraction.
+
+part of apportion
+
+spec fn top(method: Method, w: Int, n: Int) -> Int {
+  match method {
+    :dhondt | :sainte_lague | :adams => w
+    :huntington_hill => w * w
+    :dean => w * (2 * n + 1)
+  }
+}
+
+spec fn bottom(method: Method, w: Int, n: Int) -> Int {
+  if w == 0 { return 1 }
+  match method {
+    :dhondt => n + 1
+    :sainte_lague => 2 * n + 1
+    :huntington_hill | :dean => n * (n + 1)
+    :adams => n
+  }
+}
+
+// Whether a / b > c / d. Of two infinite fractions, the one with the larger top is larger.
+spec fn exceeds(a: Int, b: Int, c: Int, d: Int) -> Bool {
+  if b == 0 and d == 0 { a > c } else { a * d > c * b }
+}
+
+proof fn fractions_compare_strengths(method: Method, w: Int, n: Int, v: Int, m: Int) {
+  require w >= 0, n >= 0, v >= 0, m >= 0
+  claim is_stronger(method, w, n, v, m) == exceeds(
+    top(method, w, n),
+    bottom(method, w, n),
+    top(method, v, m),
+    bottom(method, v, m),
+  ) by {
+    cases method
+  }
+}
