@@ -57,6 +57,11 @@ Refusal is Shown {
 // unit to the strongest claim that's below its maximum. A tie goes to whoever is listed first.
 // For n claimants it takes time in proportion to n log n, however large the total is.
 pub fn allot(total: Int, claimants: [Claimant], method: Method) -> List<Int> fails Refusal {
+  // A request is refused just when it's malformed or its limits rule out the total, and the reason
+  // that's given is true.
+  claim succeeds == can_be_met(total, claimants)
+  claim if fails reason { reason.is_true_of(total, claimants) }
+
   check_request(total, claimants)
   var shares = head_start(total, claimants)
   hand_out_rest(edit shares, total, claimants, method)

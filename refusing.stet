@@ -3,10 +3,23 @@
 part of apportion
 
 fn check_request(total: Int, claimants: [Claimant]) fails Refusal {
+  claim succeeds == can_be_met(total, claimants)
+  claim if fails reason { reason.is_true_of(total, claimants) }
+
   if total < 0 { fail :negative_total }
 
   var needed: i128 = 0, room: i128 = 0
   for at, claimant in claimants {
+    spec seen = claimants[..at]
+
+    invariant every other in seen { other.is_well_formed() }
+    invariant needed == sum_of_minimums(seen) and 0 <= needed <= room <= at * Int.max_value()
+    invariant if are_all_capped(seen) {
+      room == sum_of_maximums(seen)
+    } else {
+      room >= Int.max_value()
+    }
+
     if claimant.weight < 0 { fail :negative_weight(at) }
     if claimant.minimum < 0 { fail :negative_minimum(at) }
     if claimant.limit() < claimant.minimum { fail :maximum_below_minimum(at) }

@@ -17,3 +17,44 @@ spec fn is_stronger(method: Method, w: Int, n: Int, v: Int, m: Int) -> Bool {
     :adams => w * m > v * n
   }
 }
+
+spec fn Claimant.allows(self, share: Int) -> Bool {
+  @minimum <= share and if @maximum is some(most) { share <= most } else { true }
+}
+
+spec fn Claimant.is_well_formed(self) -> Bool {
+  @weight >= 0 and @minimum >= 0 and @allows(@minimum)
+}
+
+spec fn sum_of_minimums(claimants: [Claimant]) -> Int {
+  claimants.sum(claimant => claimant.minimum)
+}
+
+spec fn sum_of_maximums(claimants: [Claimant]) -> Int {
+  claimants.sum(claimant => claimant.maximum else 0)
+}
+
+spec fn are_all_capped(claimants: [Claimant]) -> Bool {
+  every claimant in claimants { claimant.maximum is not none }
+}
+
+spec fn can_be_met(total: Int, claimants: [Claimant]) -> Bool {
+  (every claimant in claimants { claimant.is_well_formed() })
+    and 0 <= total
+    and sum_of_minimums(claimants) <= total
+    and (not are_all_capped(claimants) or total <= sum_of_maximums(claimants))
+}
+
+spec fn Refusal.is_true_of(self, total: Int, claimants: [Claimant]) -> Bool {
+  match self {
+    :negative_total => total < 0
+    :negative_weight(at) => at < claimants.size and claimants[at].weight < 0
+    :negative_minimum(at) => at < claimants.size and claimants[at].minimum < 0
+    :maximum_below_minimum(at) =>
+      at < claimants.size and claimants[at].maximum is some(most) and most < claimants[at].minimum
+    :total_below_minimums(needed) => needed == sum_of_minimums(claimants) and total < needed
+    :total_above_maximums(room) =>
+      are_all_capped(claimants) and room == sum_of_maximums(claimants) and total > room
+    :no_claimants => claimants.size == 0 and total > 0
+  }
+}
