@@ -18,6 +18,39 @@ spec fn is_stronger(method: Method, w: Int, n: Int, v: Int, m: Int) -> Bool {
   }
 }
 
+// The shares that you get by starting everyone at their minimum, and handing out the rest of the
+// total one unit at a time.
+spec fn one_at_a_time(total: Int, claimants: [Claimant], method: Method) -> [Int] {
+  decreases total - sum_of_minimums(claimants)
+  claim result.size == claimants.size
+
+  if total <= sum_of_minimums(claimants) { return claimants.map(claimant => claimant.minimum) }
+  shares = one_at_a_time(total - 1, claimants, method)
+  winner = strongest(claimants, method, shares, claimants.size) else return shares
+  shares.with_item_at(winner, shares[winner] + 1)
+}
+
+// Among the first `count` claimants, the one with the strongest claim who is below their maximum.
+// A later one has to be stronger to displace an earlier one.
+spec fn strongest(claimants: [Claimant], method: Method, shares: [Int], count: Int) -> Int? {
+  require 0 <= count <= claimants.size, shares.size == claimants.size
+  claim if result is some(at) { 0 <= at < count }
+
+  if count == 0 { return none }
+  last = count - 1
+  earlier = strongest(claimants, method, shares, last)
+  if not claimants[last].allows(shares[last] + 1) { return earlier }
+  best = earlier else return last
+  wins =
+    is_stronger(method, claimants[last].weight, shares[last], claimants[best].weight, shares[best])
+  if wins { last } else { best }
+}
+
+spec fn are_within_limits(claimants: [Claimant], shares: [Int]) -> Bool {
+  shares.size == claimants.size
+    and every at in 0..claimants.size { claimants[at].allows(shares[at]) }
+}
+
 spec fn Claimant.allows(self, share: Int) -> Bool {
   @minimum <= share and if @maximum is some(most) { share <= most } else { true }
 }

@@ -1,0 +1,149 @@
+// Shows that handing out units one at a time meets the total, keeps to the limits, and never gives
+// a unit ahead of a better claim.
+
+part of apportion
+
+// Whether claimant i's claim, holding n units, is met before claimant j's, holding m.
+spec fn precedes(claimants: [Claimant], method: Method, i: Int, n: Int, j: Int, m: Int) -> Bool {
+  require 0 <= i < claimants.size, 0 <= j < claimants.size
+
+  (w, v) = (claimants[i].weight, claimants[j].weight)
+  if i <= j { not is_stronger(method, v, m, w, n) } else { is_stronger(method, w, n, v, m) }
+}
+
+// Each claimant's last unit above their minimum precedes every claim that's still open.
+spec fn is_fair(claimants: [Claimant], method: Method, shares: [Int]) -> Bool {
+  shares.size == claimants.size and every i in 0..claimants.size {
+    every j in 0..claimants.size {
+      if shares[i] > claimants[i].minimum and claimants[j].allows(shares[j] + 1) {
+        precedes(claimants, method, i, shares[i] - 1, j, shares[j])
+      }
+    }
+  }
+}
+
+spec fn are_well_formed(claimants: [Claimant]) -> Bool {
+  every claimant in claimants { claimant.is_well_formed() }
+}
+
+proof fn precedence_chains(
+  claimants: [Claimant],
+  method: Method,
+  i: Int,
+  n: Int,
+  j: Int,
+  m: Int,
+  k: Int,
+  l: Int,
+) {
+  require 0 <= i < claimants.size, 0 <= j < claimants.size, 0 <= k < claimants.size
+  require are_well_formed(claimants), n >= 0, m >= 0, l >= 0
+  claim if precedes(claimants, method, i, n, j, m) and precedes(claimants, method, j, m, k, l) {
+    precedes(claimants, method, i, n, k, l)
+  }
+
+  (w, v, u) = (claimants[i].weight, claimants[j].weight, claimants[k].weight)
+  strength_is_one_way(method, w, n, v, m)
+  strength_is_one_way(method, v, m, u, l)
+  if is_stronger(method, w, n, v, m) { strengths_are_ordered(method, w, n, u, l, v, m) }
+  if is_stronger(method, v, m, u, l) { strengths_are_ordered(method, v, m, w, n, u, l) }
+  if is_stronger(method, u, l, w, n) { strengths_are_ordered(method, u, l, v, m, w, n) }
+}
+
+// A claim that precedes another still does if it holds fewer units, or the other holds more.
+proof fn precedence_widens(
+  claimants: [Claimant],
+  method: Method,
+  i: Int,
+  n: Int,
+  j: Int,
+  m: Int,
+  fewer: Int,
+  more: Int,
+) {
+  require 0 <= i < claimants.size, 0 <= j < claimants.size, are_well_formed(claimants)
+  require 0 <= fewer <= n, 0 <= m <= more, precedes(claimants, method, i, n, j, m)
+  claim precedes(claimants, method, i, fewer, j, more)
+
+  holding_more_weakens(method, claimants[i].weight, fewer, n)
+  holding_more_weakens(method, claimants[j].weight, m, more)
+  precedence_chains(claimants, method, i, fewer, i, n, j, m)
+  precedence_chains(claimants, method, i, fewer, j, m, j, more)
+}
+
+proof fn strongest_precedes_all(claimants: [Claimant], method: Method, shares: [Int], count: Int) {
+  require 0 <= count <= claimants.size, are_well_formed(claimants)
+  require are_within_limits(claimants, shares)
+
+  spec winner = strongest(claimants, method, shares, count)
+  claim if winner is some(i) { claimants[i].allows(shares[i] + 1) }
+  claim every j in 0..count {
+    if claimants[j].allows(shares[j] + 1) {
+      winner is some(i) and precedes(claimants, method, i, shares[i], j, shares[j])
+    }
+  }
+
+  if count == 0 { return }
+  last = count - 1
+  strongest_precedes_all(claimants, method, shares, last)
+  strength_is_one_way(
+    method,
+    claimants[last].weight,
+    shares[last],
+    claimants[last].weight,
+    shares[last],
+  )
+  best = strongest(claimants, method, shares, last) else return
+  prove every j in 0..last {
+    if winner == last and claimants[j].allows(shares[j] + 1) {
+      precedes(claimants, method, last, shares[last], j, shares[j])
+    }
+  } by {
+    precedence_chains(claimants, method, last, shares[last], best, shares[best], j, shares[j])
+  }
+}
+
+proof fn next_unit_is_fair(claimants: [Claimant], method: Method, shares: [Int], winner: Int) {
+  require are_well_formed(claimants), are_within_limits(claimants, shares)
+  require is_fair(claimants, method, shares)
+  require strongest(claimants, method, shares, claimants.size) == winner
+
+  spec next = shares.with_item_at(winner, shares[winner] + 1)
+  claim are_within_limits(claimants, next) and is_fair(claimants, method, next)
+
+  strongest_precedes_all(claimants, method, shares, claimants.size)
+  held = shares[winner]
+  prove every i in 0..claimants.size {
+    if next[i] > claimants[i].minimum {
+      precedes(claimants, method, i, next[i] - 1, winner, held + 1)
+    }
+  } by {
+    precedence_widens(claimants, method, i, next[i] - 1, winner, held, next[i] - 1, held + 1)
+  }
+}
+
+proof fn full_shares_add_up(claimants: [Claimant], shares: [Int]) {
+  require are_within_limits(claimants, shares)
+  require every at in 0..claimants.size { not claimants[at].allows(shares[at] + 1) }
+  claim are_all_capped(claimants) and shares.sum() == sum_of_maximums(claimants)
+
+  prove shares == claimants.map(claimant => claimant.maximum else 0)
+}
+
+pub proof fn one_at_a_time_is_fair(total: Int, claimants: [Claimant], method: Method) {
+  require can_be_met(total, claimants)
+  decreases total
+
+  spec shares = one_at_a_time(total, claimants, method)
+  claim shares.sum() == total and are_within_limits(claimants, shares)
+  claim is_fair(claimants, method, shares)
+
+  if total == sum_of_minimums(claimants) { return }
+  one_at_a_time_is_fair(total - 1, claimants, method)
+  earlier = one_at_a_time(total - 1, claimants, method)
+  strongest_precedes_all(claimants, method, earlier, claimants.size)
+  match strongest(claimants, method, earlier, claimants.size) {
+    some(winner) => next_unit_is_fair(claimants, method, earlier, winner)
+    none => full_shares_add_up(claimants, earlier)
+  }
+}
