@@ -3,7 +3,7 @@
 pub module
 
 part handing_out, head_start, priority, refusing, rules
-part proofs/fairness, proofs/strength
+part proofs/fairness, proofs/quotas, proofs/strength
 
 import ./wide
 

@@ -15,6 +15,9 @@ const rate_end: i128 = 1 << 126
 type Rate = i128 where 0 <= it < rate_end
 
 fn Claimant.quota(self, rate: Rate) -> Int {
+  proved require @is_well_formed()
+  claim result == exact_quota(self, rate)
+
   // The rate is split, since its product with the weight may not fit in an i128.
   weight = i128(@weight)
   units = weight * (rate / rate_scale) + weight * (rate % rate_scale) / rate_scale
@@ -22,6 +25,10 @@ fn Claimant.quota(self, rate: Rate) -> Int {
 }
 
 fn sum_of_quotas(claimants: [Claimant], rate: Rate) -> i128 {
+  proved require are_well_formed(claimants)
+  claim result == exact_quotas(claimants, rate).sum()
+    and 0 <= result <= claimants.size * Int.max_value()
+
   var sum: i128 = 0
   for claimant in claimants { sum += claimant.quota(rate) }
   sum
@@ -30,12 +37,23 @@ fn sum_of_quotas(claimants: [Claimant], rate: Rate) -> i128 {
 // Returns shares that are at most the final ones. They leave no more than two units a claimant to
 // hand out, unless everyone who has any weight is already full.
 fn head_start(total: Count, claimants: [Claimant]) -> List<Int> {
+  proved require can_be_met(total, claimants)
+  claim every method: Method { is_on_course(result, total, claimants, method) }
+
   // A binary search. The rate `low` is safe to start from, and `high` isn't.
   var low: Rate = 0, high = rate_end, left = total - sum_of_quotas(claimants, 0)
   while high - low > 1 and left > 2 * claimants.size {
+    invariant low == 0 or exact_quotas(claimants, low).sum() + claimants.size <= total
+
     middle = low + (high - low) / 2
     spare = total - sum_of_quotas(claimants, middle)
     if spare >= claimants.size { (low, left) = (middle, spare) } else { high = middle }
+  }
+
+  prove every method: Method {
+    is_on_course(exact_quotas(claimants, low), total, claimants, method)
+  } by {
+    quotas_are_on_course(total, claimants, method, low)
   }
 
   claimants.map(claimant => claimant.quota(low))

@@ -82,3 +82,9 @@ proof fn holding_more_weakens(method: Method, w: Int, n: Int, m: Int) {
   require w >= 0, 0 <= n <= m
   claim not is_stronger(method, w, m, w, n) by { cases method }
 }
+
+// Every divisor is between n and n + 1, so this holds if w / (n + 1) > v / m.
+proof fn clear_lead_is_stronger(method: Method, w: Int, n: Int, v: Int, m: Int) {
+  require w >= 0, n >= 0, v >= 0, m >= 0, w * m > v * (n + 1)
+  claim is_stronger(method, w, n, v, m) by { cases method }
+}
