@@ -6,7 +6,7 @@ type Count = Int where it >= 0
 
 // A fraction, which is infinite if its denominator is 0. Only priorities from the same method can
 // be compared, since some methods halve or square theirs to keep both parts whole.
-type Priority { numerator: wide.Numerator, denominator: wide.Denominator }
+type Priority { numerator: wide.Factor, denominator: wide.Factor }
 
 // The strength of a claim to one more unit.
 fn Method.priority(self, weight: Count, held: Count) -> Priority {

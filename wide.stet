@@ -1,26 +1,24 @@
 // Multiplies numbers whose product is too large for an i128, so that fractions can be compared
 // without rounding.
 
-const digit_bits = 63
-const digit_base: i128 = 1 << digit_bits
+import u128 { mul_wide }
 
-pub type Numerator = i128 where it >= 0
-pub type Denominator = i128 where 0 <= it < 1 << 126
+pub type Factor = i128 where it >= 0
 
-// Returns the product as `(high, low)`, which stands for high * 2^126 + low. Two such pairs compare
-// as their products do.
-pub fn product(a: Numerator, b: Denominator) -> (i128, i128) {
-  claim result.0 * (1 << 126) + result.1 == a * b and 0 <= result.1 < 1 << 126
+// Returns the product's four 64-bit digits, the highest first. So two products compare as tuples.
+pub fn product(a: Factor, b: Factor) -> (u64, u64, u64, u64) {
+  claim (result.0 << 192) + (result.1 << 128) + (result.2 << 64) + result.3 == a * b
 
-  if a < digit_base and b < digit_base { return (0, a * b) }
+  (x, y) = (u128.wrap(a), u128.wrap(b))
+  lowest = mul_wide(x.low, y.low)
+  if x.high == 0 and y.high == 0 { return (0, 0, lowest.high, lowest.low) }
 
-  // This is long multiplication with two digits. They have 63 bits, since an i128 is signed.
-  (a_high, a_low) = (a >> digit_bits, a % digit_base)
-  (b_high, b_low) = (b >> digit_bits, b % digit_base)
-
-  bottom = a_low * b_low
-  first_middle = a_high * b_low + (bottom >> digit_bits)
-  second_middle = a_low * b_high + first_middle % digit_base
-  high = a_high * b_high + (first_middle >> digit_bits) + (second_middle >> digit_bits)
-  (high, (second_middle % digit_base) * digit_base + bottom % digit_base)
+  // This is long multiplication. Each column's sum includes the carry from the one before.
+  left = mul_wide(x.high, y.low)
+  right = mul_wide(x.low, y.high)
+  highest = mul_wide(x.high, y.high)
+  second = u128.wrap(i128(lowest.high) + left.low + right.low)
+  third = u128.wrap(i128(highest.low) + left.high + right.high + second.high)
+  fourth = u128.wrap(i128(highest.high) + third.high)
+  (fourth.low, third.low, second.low, lowest.low)
 }

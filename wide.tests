@@ -1,17 +1,22 @@
-import big { Integer }
+import big { Integer, Nat }
 
-fn is_exact(a: Numerator, b: Denominator) -> Bool {
-  (high, low) = product(a, b)
-  whole = Integer.from_i128(high).shl(126).add(Integer.from_i128(low))
-  0 <= low < 1 << 126 and whole == Integer.from_i128(a).mul(Integer.from_i128(b))
+fn is_exact(a: Factor, b: Factor) -> Bool {
+  (fourth, third, second, lowest) = product(a, b)
+  whole = Nat.from_limbs([lowest, second, third, fourth]).to_integer()
+  whole == Integer.from_i128(a).mul(Integer.from_i128(b))
 }
 
-test "a product is the one that big integers give" (a: Numerator, b: Denominator) {
-  expect is_exact(a, b)
-}
+test "a product is the one that big integers give" (a: Factor, b: Factor) { expect is_exact(a, b) }
 
-test "carries cross every digit" {
-  a: Numerator = each(0, 1, digit_base - 1, digit_base, 2 * digit_base - 1, i128.max_value())
-  b: Denominator = each(0, 1, digit_base - 1, digit_base, digit_base * digit_base - 1)
-  expect is_exact(a, b)
-}
+const edges: List<Factor> = [
+  0,
+  1,
+  (1 << 63) - 1,
+  1 << 63,
+  (1 << 64) - 1,
+  1 << 64,
+  (1 << 126) - 1,
+  i128.max_value(),
+]
+
+test "carries cross every digit" { expect is_exact(each(edges), each(edges)) }
