@@ -3,7 +3,7 @@
 pub module
 
 part handing_out, head_start, priority, refusing, rules
-part proofs/fairness, proofs/quotas, proofs/strength
+part proofs/bids, proofs/fairness, proofs/quotas, proofs/strength
 
 import ./wide
 
@@ -62,7 +62,19 @@ pub fn allot(total: Int, claimants: [Claimant], method: Method) -> List<Int> fai
   claim succeeds == can_be_met(total, claimants)
   claim if fails reason { reason.is_true_of(total, claimants) }
 
+  // The shares add up to the total, keep to their limits, and are the one-at-a-time answer.
+  claim if succeeds {
+    result.sum() == total and are_within_limits(claimants, result)
+  }
+
+  claim if succeeds { result == one_at_a_time(total, claimants, method) }
+
+  // No request makes it overflow, crash or run forever.
+  claim never panics
+  claim terminates
+
   check_request(total, claimants)
+  proof one_at_a_time_is_fair(total, claimants, method)
   var shares = head_start(total, claimants)
   hand_out_rest(edit shares, total, claimants, method)
   shares

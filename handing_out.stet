@@ -6,11 +6,17 @@ part of apportion
 type Bid { at: Size, is_full: Bool, priority: Priority }
 
 fn next_bid(claimants: [Claimant], method: Method, at: Size, held: Count) -> Bid {
+  proved require at < claimants.size and claimants[at].is_well_formed()
+  claim result.at == at and result.is_for(claimants[at], method, held)
+
   claimant = claimants[at]
   Bid { at, is_full: held >= claimant.limit(), priority: method.priority(claimant.weight, held) }
 }
 
+// The heap is only proved to keep its order if this, and all that it calls, is free of guards.
 fn beats(ours: Bid, theirs: Bid) -> Bool {
+  claim result == outranks(ours, theirs)
+
   if ours.is_full != theirs.is_full { return theirs.is_full }
   match ours.priority.compare(theirs.priority) {
     :stronger => true
@@ -21,17 +27,45 @@ fn beats(ours: Bid, theirs: Bid) -> Bool {
 
 // Adds to the shares until they reach the total.
 fn hand_out_rest(edit shares: [Int], total: Count, claimants: [Claimant], method: Method) {
+  proved require can_be_met(total, claimants), is_on_course(shares, total, claimants, method)
+  claim shares == one_at_a_time(total, claimants, method)
+
+  proof sum_on_course(shares, total, claimants, method)
   first_bids = List.filled_by(claimants.size, at => next_bid(claimants, method, at, shares[at]))
-  var bids = Heap.of(first_bids, beats), left = total - shares.sum()
+  spec var current = first_bids
+  proof bids_are_ordered(first_bids)
+  prove is_strict_weak_order(first_bids, beats)
+  var bids = Heap.of(first_bids, beats)
+  prove is_permutation(bids.items(), current)
+  prove is_heap(bids.items(), beats)
+  prove every at in 0..=shares.size { 0 <= shares[..at].sum() <= total } by {
+    prove shares[at..].sum() >= 0
+  }
+
+  var left = total - shares.sum()
   while left > 0 {
+    invariant is_on_course(shares, total, claimants, method) and left == total - shares.sum()
+    invariant are_bids_for(current, claimants, method, shares)
+    invariant is_permutation(bids.items(), current) and is_heap(bids.items(), beats)
+    decreases left
+
+    proof best_bid_precedes_all(bids.items(), current, claimants, method, shares)
+    proof sum_on_course(shares, total, claimants, method)
     best = bids.peek() else panic("units are only left if there are claimants")
     at = best.at
 
     // A weightless claim doesn't weaken as it's met, so once it wins, it wins until it's full.
     claimant = claimants[at]
     units = if claimant.weight == 0 { min(left, claimant.limit() - shares[at]) } else { 1 }
+    proof winner_stays_on_course(shares, total, claimants, method, at, units)
     shares[at] += units
     left -= units
-    bids.replace_first(next_bid(claimants, method, at, shares[at]), beats)
+
+    bid = next_bid(claimants, method, at, shares[at])
+    spec current = current.with_item_at(at, bid)
+    proof bids_are_ordered(bids.items().with_item_at(0, bid))
+    bids.replace_first(bid, beats)
   }
+
+  proof sum_on_course(shares, total, claimants, method)
 }

@@ -43,6 +43,7 @@ fn head_start(total: Count, claimants: [Claimant]) -> List<Int> {
   // A binary search. The rate `low` is safe to start from, and `high` isn't.
   var low: Rate = 0, high = rate_end, left = total - sum_of_quotas(claimants, 0)
   while high - low > 1 and left > 2 * claimants.size {
+    invariant 0 <= low < high <= rate_end
     invariant low == 0 or exact_quotas(claimants, low).sum() + claimants.size <= total
 
     middle = low + (high - low) / 2

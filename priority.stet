@@ -7,11 +7,14 @@ type Count = Int where it >= 0
 // A fraction, which is infinite if its denominator is 0. Only priorities from the same method can
 // be compared, since some methods halve or square theirs to keep both parts whole.
 type Priority { numerator: wide.Factor, denominator: wide.Factor }
+  claim is_fraction(@numerator, @denominator)
 
 // The strength of a claim to one more unit.
 fn Method.priority(self, weight: Count, held: Count) -> Priority {
   claim result.numerator == top(self, weight, held)
   claim result.denominator == bottom(self, weight, held)
+
+  proof strength_is_a_fraction(self, weight, held)
 
   // Without this, a first unit could have the priority 0 / 0.
   if weight == 0 { return Priority { numerator: 0, denominator: 1 } }

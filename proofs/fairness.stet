@@ -130,7 +130,7 @@ proof fn full_shares_add_up(claimants: [Claimant], shares: [Int]) {
   prove shares == claimants.map(claimant => claimant.maximum else 0)
 }
 
-pub proof fn one_at_a_time_is_fair(total: Int, claimants: [Claimant], method: Method) {
+proof fn one_at_a_time_is_fair(total: Int, claimants: [Claimant], method: Method) {
   require can_be_met(total, claimants)
   decreases total
 

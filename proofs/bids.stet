@@ -1,0 +1,143 @@
+// Shows that the heap yields the best open claim, and that meeting it keeps the shares on course.
+
+part of apportion
+
+spec fn Bid.is_for(self, claimant: Claimant, method: Method, held: Int) -> Bool {
+  @is_full == (held >= claimant.limit())
+    and @priority.numerator == top(method, claimant.weight, held)
+    and @priority.denominator == bottom(method, claimant.weight, held)
+}
+
+spec fn are_bids_for(bids: [Bid], claimants: [Claimant], method: Method, shares: [Int]) -> Bool {
+  bids.size == claimants.size and shares.size == claimants.size and every at in 0..bids.size {
+    bids[at].at == at and bids[at].is_for(claimants[at], method, shares[at])
+  }
+}
+
+spec fn outranks(ours: Bid, theirs: Bid) -> Bool {
+  if ours.is_full != theirs.is_full { return theirs.is_full }
+  (a, b) = (ours.priority.numerator, ours.priority.denominator)
+  (c, d) = (theirs.priority.numerator, theirs.priority.denominator)
+  exceeds(a, b, c, d) or (ours.at < theirs.at and not exceeds(c, d, a, b))
+}
+
+proof fn priorities_are_ordered(p: Priority, q: Priority, r: Priority) {
+  (a, b, c, d) = (p.numerator, p.denominator, q.numerator, q.denominator)
+  (e, f) = (r.numerator, r.denominator)
+  claim if exceeds(a, b, e, f) { exceeds(a, b, c, d) or exceeds(c, d, e, f) }
+
+  if exceeds(a, b, e, f) { fractions_are_ordered(a, b, c, d, e, f) }
+}
+
+proof fn three_bids_are_ordered(a: Bid, b: Bid, c: Bid) {
+  claim if outranks(a, c) { outranks(a, b) or outranks(b, c) }
+
+  priorities_are_ordered(a.priority, b.priority, c.priority)
+  priorities_are_ordered(b.priority, c.priority, a.priority)
+  priorities_are_ordered(c.priority, a.priority, b.priority)
+}
+
+proof fn bids_are_ordered(bids: [Bid]) {
+  claim is_strict_weak_order(bids, beats)
+
+  prove every a in bids {
+    every b in bids {
+      every c in bids {
+        if outranks(a, c) { outranks(a, b) or outranks(b, c) }
+      }
+    }
+  } by {
+    three_bids_are_ordered(a, b, c)
+  }
+}
+
+// If anyone has room, claimant i does, and their claim precedes all others that are open.
+spec fn is_next(claimants: [Claimant], method: Method, shares: [Int], i: Int) -> Bool {
+  0 <= i < claimants.size and shares.size == claimants.size and every j in 0..claimants.size {
+    if shares[j] < claimants[j].limit() {
+      shares[i] < claimants[i].limit() and precedes(claimants, method, i, shares[i], j, shares[j])
+    }
+  }
+}
+
+proof fn best_bid_precedes_all(
+  heap: [Bid],
+  bids: [Bid],
+  claimants: [Claimant],
+  method: Method,
+  shares: [Int],
+) {
+  require claimants.size > 0, are_well_formed(claimants), every share in shares { share >= 0 }
+  require are_bids_for(bids, claimants, method, shares)
+  require is_permutation(heap, bids), is_heap(heap, beats)
+  claim is_next(claimants, method, shares, heap[0].at) and heap[0] == bids[heap[0].at]
+
+  bids_are_ordered(heap)
+  heap_root_is_minimum(heap, beats)
+  i = heap[0].at
+  prove i < bids.size and heap[0] == bids[i]
+  prove every j in 0..claimants.size {
+    if shares[j] < claimants[j].limit() {
+      shares[i] < claimants[i].limit() and precedes(claimants, method, i, shares[i], j, shares[j])
+    }
+  } by {
+    prove not outranks(bids[j], bids[i])
+    (w, v) = (claimants[i].weight, claimants[j].weight)
+    fractions_compare_strengths(method, w, shares[i], v, shares[j])
+    fractions_compare_strengths(method, v, shares[j], w, shares[i])
+  }
+}
+
+proof fn sum_on_course(shares: [Int], total: Int, claimants: [Claimant], method: Method) {
+  require can_be_met(total, claimants), is_on_course(shares, total, claimants, method)
+  claim 0 <= shares.sum() <= total
+  claim (shares.sum() == total) == (shares == one_at_a_time(total, claimants, method))
+
+  one_at_a_time_is_fair(total, claimants, method)
+  answer = one_at_a_time(total, claimants, method)
+  all_sums_compare(shares, answer, 0)
+  prove every at in 0..shares.size {
+    if shares.sum() == total { shares[at] == answer[at] }
+  } by {
+    sums_compare(shares, answer, at, 0)
+  }
+}
+
+// If the winner got fewer units than this in the end, nobody with a later claim would get any more,
+// so the total wouldn't be met.
+proof fn winner_stays_on_course(
+  shares: [Int],
+  total: Int,
+  claimants: [Claimant],
+  method: Method,
+  i: Int,
+  units: Int,
+) {
+  require can_be_met(total, claimants), total <= Int.max_value(), shares.sum() < total
+  require is_on_course(shares, total, claimants, method), is_next(claimants, method, shares, i)
+
+  spec room = claimants[i].limit() - shares[i]
+
+  require units == if claimants[i].weight == 0 { min(total - shares.sum(), room) } else { 1 }
+
+  spec answer = one_at_a_time(total, claimants, method)
+  claim 0 < units and shares[i] + units <= answer[i] <= total
+
+  one_at_a_time_is_fair(total, claimants, method)
+  no_share_exceeds_the_sum(claimants, answer)
+  sum_on_course(shares, total, claimants, method)
+  prove every j in 0..claimants.size { answer[j] <= claimants[j].limit() }
+  prove room > 0
+  if shares[i] + units <= answer[i] { return }
+
+  prove every j in 0..claimants.size { j == i or answer[j] <= shares[j] } by {
+    if j != i and answer[j] > shares[j] {
+      (w, v) = (claimants[i].weight, claimants[j].weight)
+      prove precedes(claimants, method, i, answer[i], j, shares[j])
+      precedence_widens(claimants, method, i, answer[i], j, shares[j], answer[i], answer[j] - 1)
+      prove precedes(claimants, method, j, answer[j] - 1, i, answer[i])
+    }
+  }
+
+  sums_compare(answer, shares, i, 0)
+}
