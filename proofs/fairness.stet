@@ -147,3 +147,15 @@ proof fn one_at_a_time_is_fair(total: Int, claimants: [Claimant], method: Method
     none => full_shares_add_up(claimants, earlier)
   }
 }
+
+proof fn one_at_a_time_only_adds(total: Int, larger: Int, claimants: [Claimant], method: Method) {
+  require total <= larger
+  decreases larger - total
+  claim every at in 0..claimants.size {
+    one_at_a_time(total, claimants, method)[at] <= one_at_a_time(larger, claimants, method)[at]
+  }
+
+  if total < larger {
+    one_at_a_time_only_adds(total, larger - 1, claimants, method)
+  }
+}

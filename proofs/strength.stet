@@ -88,3 +88,8 @@ proof fn clear_lead_is_stronger(method: Method, w: Int, n: Int, v: Int, m: Int) 
   require w >= 0, n >= 0, v >= 0, m >= 0, w * m > v * (n + 1)
   claim is_stronger(method, w, n, v, m) by { cases method }
 }
+
+proof fn heavier_is_stronger(method: Method, w: Int, v: Int, n: Int) {
+  require w > v >= 0, n >= 0
+  claim is_stronger(method, w, n, v, n) by { cases method }
+}
