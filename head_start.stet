@@ -44,6 +44,8 @@ fn head_start(total: Count, claimants: [Claimant]) -> List<Int> {
   var low: Rate = 0, high = rate_end, left = total - sum_of_quotas(claimants, 0)
   while high - low > 1 and left > 2 * claimants.size {
     invariant 0 <= low < high <= rate_end
+
+    // A rate is safe if it gives just the minimums, or leaves a unit to spare for each claimant.
     invariant low == 0 or exact_quotas(claimants, low).sum() + claimants.size <= total
 
     middle = low + (high - low) / 2

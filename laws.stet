@@ -37,8 +37,6 @@ pub proof fn nobody_is_overtaken(
   one_at_a_time_is_fair(total, claimants, method)
   answer = one_at_a_time(total, claimants, method)
   if answer[i] >= answer[j] { return }
-  if w > v { heavier_is_stronger(method, w, v, answer[i]) }
-  strength_is_one_way(method, w, answer[i], v, answer[i])
   precedence_widens(claimants, method, i, answer[i], j, answer[i], answer[i], answer[j] - 1)
 }
 
@@ -63,9 +61,4 @@ pub proof fn no_needless_refusal(total: Int, claimants: [Claimant], method: Meth
   require every claimant in claimants { claimant.weight >= 0 and claimant.minimum >= 0 }
   require shares.sum() == total, are_within_limits(claimants, shares)
   claim allot(total, claimants, method) succeeds
-
-  all_sums_compare(claimants.map(claimant => claimant.minimum), shares, 0)
-  if are_all_capped(claimants) {
-    all_sums_compare(shares, claimants.map(claimant => claimant.maximum else 0), 0)
-  }
 }

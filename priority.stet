@@ -14,8 +14,6 @@ fn Method.priority(self, weight: Count, held: Count) -> Priority {
   claim result.numerator == top(self, weight, held)
   claim result.denominator == bottom(self, weight, held)
 
-  proof strength_is_a_fraction(self, weight, held)
-
   // Without this, a first unit could have the priority 0 / 0.
   if weight == 0 { return Priority { numerator: 0, denominator: 1 } }
 

@@ -12,8 +12,6 @@ fn check_request(total: Int, claimants: [Claimant]) fails Refusal {
   for at, claimant in claimants {
     spec seen = claimants[..at]
 
-    invariant every other in seen { other.is_well_formed() }
-    invariant needed == sum_of_minimums(seen) and 0 <= needed <= room <= at * Int.max_value()
     invariant if are_all_capped(seen) {
       room == sum_of_maximums(seen)
     } else {

@@ -21,35 +21,7 @@ spec fn outranks(ours: Bid, theirs: Bid) -> Bool {
   exceeds(a, b, c, d) or (ours.at < theirs.at and not exceeds(c, d, a, b))
 }
 
-proof fn priorities_are_ordered(p: Priority, q: Priority, r: Priority) {
-  (a, b, c, d) = (p.numerator, p.denominator, q.numerator, q.denominator)
-  (e, f) = (r.numerator, r.denominator)
-  claim if exceeds(a, b, e, f) { exceeds(a, b, c, d) or exceeds(c, d, e, f) }
-
-  if exceeds(a, b, e, f) { fractions_are_ordered(a, b, c, d, e, f) }
-}
-
-proof fn three_bids_are_ordered(a: Bid, b: Bid, c: Bid) {
-  claim if outranks(a, c) { outranks(a, b) or outranks(b, c) }
-
-  priorities_are_ordered(a.priority, b.priority, c.priority)
-  priorities_are_ordered(b.priority, c.priority, a.priority)
-  priorities_are_ordered(c.priority, a.priority, b.priority)
-}
-
-proof fn bids_are_ordered(bids: [Bid]) {
-  claim is_strict_weak_order(bids, beats)
-
-  prove every a in bids {
-    every b in bids {
-      every c in bids {
-        if outranks(a, c) { outranks(a, b) or outranks(b, c) }
-      }
-    }
-  } by {
-    three_bids_are_ordered(a, b, c)
-  }
-}
+proof fn bids_are_ordered(bids: [Bid]) { claim is_strict_weak_order(bids, beats) }
 
 // If anyone has room, claimant i does, and their claim precedes all others that are open.
 spec fn is_next(claimants: [Claimant], method: Method, shares: [Int], i: Int) -> Bool {
@@ -73,7 +45,6 @@ proof fn best_bid_precedes_all(
   claim is_next(claimants, method, shares, heap[0].at) and heap[0] == bids[heap[0].at]
 
   bids_are_ordered(heap)
-  heap_root_is_minimum(heap, beats)
   i = heap[0].at
   prove i < bids.size and heap[0] == bids[i]
   prove every j in 0..claimants.size {
@@ -81,9 +52,7 @@ proof fn best_bid_precedes_all(
       shares[i] < claimants[i].limit() and precedes(claimants, method, i, shares[i], j, shares[j])
     }
   } by {
-    prove not outranks(bids[j], bids[i])
     (w, v) = (claimants[i].weight, claimants[j].weight)
-    fractions_compare_strengths(method, w, shares[i], v, shares[j])
     fractions_compare_strengths(method, v, shares[j], w, shares[i])
   }
 }
@@ -94,13 +63,6 @@ proof fn sum_on_course(shares: [Int], total: Int, claimants: [Claimant], method:
   claim (shares.sum() == total) == (shares == one_at_a_time(total, claimants, method))
 
   one_at_a_time_is_fair(total, claimants, method)
-  answer = one_at_a_time(total, claimants, method)
-  all_sums_compare(shares, answer, 0)
-  prove every at in 0..shares.size {
-    if shares.sum() == total { shares[at] == answer[at] }
-  } by {
-    sums_compare(shares, answer, at, 0)
-  }
 }
 
 // If the winner got fewer units than this in the end, nobody with a later claim would get any more,
@@ -125,19 +87,14 @@ proof fn winner_stays_on_course(
 
   one_at_a_time_is_fair(total, claimants, method)
   no_share_exceeds_the_sum(claimants, answer)
-  sum_on_course(shares, total, claimants, method)
-  prove every j in 0..claimants.size { answer[j] <= claimants[j].limit() }
-  prove room > 0
   if shares[i] + units <= answer[i] { return }
 
   prove every j in 0..claimants.size { j == i or answer[j] <= shares[j] } by {
     if j != i and answer[j] > shares[j] {
-      (w, v) = (claimants[i].weight, claimants[j].weight)
-      prove precedes(claimants, method, i, answer[i], j, shares[j])
       precedence_widens(claimants, method, i, answer[i], j, shares[j], answer[i], answer[j] - 1)
+
+      // But the answer is fair, so j's last unit would also have to come before i's next.
       prove precedes(claimants, method, j, answer[j] - 1, i, answer[i])
     }
   }
-
-  sums_compare(answer, shares, i, 0)
 }

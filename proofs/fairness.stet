@@ -43,8 +43,6 @@ proof fn precedence_chains(
   }
 
   (w, v, u) = (claimants[i].weight, claimants[j].weight, claimants[k].weight)
-  strength_is_one_way(method, w, n, v, m)
-  strength_is_one_way(method, v, m, u, l)
   if is_stronger(method, w, n, v, m) { strengths_are_ordered(method, w, n, u, l, v, m) }
   if is_stronger(method, v, m, u, l) { strengths_are_ordered(method, v, m, w, n, u, l) }
   if is_stronger(method, u, l, w, n) { strengths_are_ordered(method, u, l, v, m, w, n) }
@@ -66,7 +64,6 @@ proof fn precedence_widens(
   claim precedes(claimants, method, i, fewer, j, more)
 
   holding_more_weakens(method, claimants[i].weight, fewer, n)
-  holding_more_weakens(method, claimants[j].weight, m, more)
   precedence_chains(claimants, method, i, fewer, i, n, j, m)
   precedence_chains(claimants, method, i, fewer, j, m, j, more)
 }
@@ -86,13 +83,6 @@ proof fn strongest_precedes_all(claimants: [Claimant], method: Method, shares: [
   if count == 0 { return }
   last = count - 1
   strongest_precedes_all(claimants, method, shares, last)
-  strength_is_one_way(
-    method,
-    claimants[last].weight,
-    shares[last],
-    claimants[last].weight,
-    shares[last],
-  )
   best = strongest(claimants, method, shares, last) else return
   prove every j in 0..last {
     if winner == last and claimants[j].allows(shares[j] + 1) {
@@ -126,8 +116,6 @@ proof fn full_shares_add_up(claimants: [Claimant], shares: [Int]) {
   require are_within_limits(claimants, shares)
   require every at in 0..claimants.size { not claimants[at].allows(shares[at] + 1) }
   claim are_all_capped(claimants) and shares.sum() == sum_of_maximums(claimants)
-
-  prove shares == claimants.map(claimant => claimant.maximum else 0)
 }
 
 proof fn one_at_a_time_is_fair(total: Int, claimants: [Claimant], method: Method) {

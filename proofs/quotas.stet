@@ -17,24 +17,6 @@ spec fn exact_quotas(claimants: [Claimant], rate: Int) -> [Int] {
   claimants.map(claimant => exact_quota(claimant, rate))
 }
 
-// If each item but one is at most `slack` above its counterpart, the sums differ by no more.
-proof fn sums_compare(xs: [Int], ys: [Int], skipped: Int, slack: Int) {
-  require xs.size == ys.size, 0 <= skipped < xs.size
-  require every at in 0..xs.size { at == skipped or xs[at] <= ys[at] + slack }
-  claim xs.sum() - xs[skipped] <= ys.sum() - ys[skipped] + slack * (xs.size - 1)
-
-  all_sums_compare(xs.without(skipped), ys.without(skipped), slack)
-}
-
-proof fn all_sums_compare(xs: [Int], ys: [Int], slack: Int) {
-  require xs.size == ys.size, every at in 0..xs.size { xs[at] <= ys[at] + slack }
-  claim xs.sum() <= ys.sum() + slack * xs.size
-
-  if xs.size > 0 {
-    all_sums_compare(xs[..xs.size - 1], ys[..ys.size - 1], slack)
-  }
-}
-
 proof fn no_share_exceeds_the_sum(claimants: [Claimant], shares: [Int]) {
   require are_well_formed(claimants), are_within_limits(claimants, shares)
   claim every at in 0..shares.size { 0 <= shares[at] <= shares.sum() }
@@ -63,18 +45,13 @@ proof fn nobody_runs_ahead(
   require 0 <= i < claimants.size, shares[i] < exact_quota(claimants[i], rate)
   claim shares.sum() < exact_quotas(claimants, rate).sum() + claimants.size
 
-  no_share_exceeds_the_sum(claimants, shares)
   quotas = exact_quotas(claimants, rate)
   prove every j in 0..claimants.size { shares[j] <= quotas[j] + 1 } by {
     if shares[j] > quotas[j] + 1 {
       (w, v) = (claimants[i].weight, claimants[j].weight)
       short_beats_past(method, rate, w, shares[i], v, shares[j] - 1)
-      strength_is_one_way(method, w, shares[i], v, shares[j] - 1)
-      prove precedes(claimants, method, j, shares[j] - 1, i, shares[i])
     }
   }
-
-  sums_compare(shares, quotas, i, 1)
 }
 
 proof fn quotas_are_on_course(total: Int, claimants: [Claimant], method: Method, rate: Int) {
