@@ -16,3 +16,8 @@
    at a time to the strongest claim below its maximum, with ties going to whoever is listed first.
 6. Rounding and overflow never pick a winner, however large the numbers are.
 7. Nobody gets less than a lighter claimant, unless a minimum or a maximum forces it.
+
+## Other rules
+- If several reasons for a refusal apply, a negative total is reported first, then the fault of the
+  first claimant who has one, and then a total that the limits rule out.
+- A minimum counts toward a share. A claimant who starts with 3 units bids for a fourth.
