@@ -19,5 +19,6 @@
 
 ## Other rules
 - If several reasons for a refusal apply, a negative total is reported first, then the fault of the
-  first claimant who has one, and then a total that the limits rule out.
+  first claimant who has one, and then a total that the limits rule out. Of one claimant's faults, a
+  negative weight comes first, then a negative minimum, and then a maximum below the minimum.
 - A minimum counts toward a share. A claimant who starts with 3 units bids for a fourth.

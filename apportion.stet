@@ -23,7 +23,8 @@ pub type Method = dhondt | sainte_lague | huntington_hill | dean | adams
 pub data Claimant { weight: Int, minimum: Int = 0, maximum: Int? = none }
 
 // Why a request can't be met. If several reasons apply, a negative total comes first, then the
-// fault of the first claimant who has one, and then the rest.
+// fault of the first claimant who has one, and then the rest. Of one claimant's faults, the one
+// that's listed first here is given.
 pub type Refusal =
   | negative_total
   // These three hold the claimant's index in the list.

@@ -11,6 +11,41 @@ test "a malformed request is refused, and the first claimant at fault is named" 
   expect check_request(5, [plain, crossed, below_zero]) fails :maximum_below_minimum(1)
 }
 
+test "a negative total is reported before any claimant's fault" {
+  faulty = each(
+    Claimant { weight: -1 },
+    Claimant { weight: 1, minimum: -1 },
+    Claimant { weight: 1, minimum: 9, maximum: 8 },
+  )
+
+  expect allot(-1, [faulty], :dhondt) fails :negative_total
+  expect allot(-1, [], :dhondt) fails :negative_total
+}
+
+test "of one claimant's faults, the weight comes first, then the minimum, then the maximum" {
+  (faulty, reason) = each(
+    (Claimant { weight: -1, minimum: -1 }, Refusal.negative_weight(0)),
+    (Claimant { weight: -1, minimum: 2, maximum: 1 }, Refusal.negative_weight(0)),
+    (Claimant { weight: -1, minimum: -1, maximum: -2 }, Refusal.negative_weight(0)),
+    (Claimant { weight: 1, minimum: -1, maximum: -2 }, Refusal.negative_minimum(0)),
+  )
+
+  expect allot(5, [faulty], :dhondt) fails given and given == reason
+}
+
+test "an earlier claimant's fault comes first, whatever a later one's is" {
+  crossed = Claimant { weight: 1, minimum: 9, maximum: 8 }
+  below_zero = Claimant { weight: 1, minimum: -1 }
+  later = Claimant { weight: -1 }
+  expect allot(5, [crossed, later], :dhondt) fails :maximum_below_minimum(0)
+  expect allot(5, [below_zero, later], :dhondt) fails :negative_minimum(0)
+}
+
+test "a claimant's fault is reported before a total that the limits rule out" {
+  claimants = [Claimant { weight: 1, minimum: 4, maximum: 6 }, Claimant { weight: -1, maximum: 1 }]
+  expect allot(each(3, 8), claimants, :dhondt) fails :negative_weight(1)
+}
+
 test "the total has to lie between the sums of the minimums and the maximums" {
   claimants = [
     Claimant { weight: 1, minimum: 2, maximum: 4 },
