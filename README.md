@@ -74,6 +74,9 @@ rules.stet defines their terms.
 - A weight of 0 gets nothing past its minimum while anyone with weight has room.
 - A request is refused only if it has a negative number or no shares could meet it, and the reason
   given is true.
+- If several reasons are true, a negative total is given first, then the fault of the first claimant
+  who has one, and then a total that the limits rule out. Of one claimant's faults, the weight comes
+  first, then the minimum, and then the maximum.
 - `allot` always ends, and never overflows or panics, as long as memory lasts.
 
 ## What's only tested
@@ -81,4 +84,4 @@ rules.stet defines their terms.
 - That the formulas in rules.stet are the textbook methods. The tests compare the package with
   textbook examples, and with a slow model that works out the divisors separately.
 - The speed: that the shortcut leaves at most two units for each claimant to be handed out singly.
-- Which reason is given when several apply, and the wording of the messages.
+- The wording of the messages.

@@ -63,6 +63,9 @@ pub fn allot(total: Int, claimants: [Claimant], method: Method) -> List<Int> fai
   claim succeeds == can_be_met(total, claimants)
   claim if fails reason { reason.is_true_of(total, claimants) }
 
+  // If several reasons are true, the one that's given is the first in a fixed order.
+  claim if fails reason { reason.comes_first(total, claimants) }
+
   // The shares add up to the total, keep to their limits, and are the one-at-a-time answer.
   claim if succeeds {
     result.sum() == total and are_within_limits(claimants, result)

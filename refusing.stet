@@ -5,6 +5,7 @@ part of apportion
 fn check_request(total: Int, claimants: [Claimant]) fails Refusal {
   claim succeeds == can_be_met(total, claimants)
   claim if fails reason { reason.is_true_of(total, claimants) }
+  claim if fails reason { reason.comes_first(total, claimants) }
 
   if total < 0 { fail :negative_total }
 

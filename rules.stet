@@ -91,3 +91,23 @@ spec fn Refusal.is_true_of(self, total: Int, claimants: [Claimant]) -> Bool {
     :no_claimants => claimants.size == 0 and total > 0
   }
 }
+
+// Where a reason stands in the order that they're reported.
+spec fn Refusal.rank(self) -> (Int, Int, Int) {
+  match self {
+    :negative_total => (0, 0, 0)
+    :negative_weight(at) => (1, at, 0)
+    :negative_minimum(at) => (1, at, 1)
+    :maximum_below_minimum(at) => (1, at, 2)
+    :total_below_minimums(_) => (2, 0, 0)
+    :no_claimants => (3, 0, 0)
+    :total_above_maximums(_) => (4, 0, 0)
+  }
+}
+
+// Whether every other reason that's true of the request ranks after this one.
+spec fn Refusal.comes_first(self, total: Int, claimants: [Claimant]) -> Bool {
+  every other: Refusal {
+    if other.is_true_of(total, claimants) { other == self or @rank() < other.rank() }
+  }
+}
