@@ -39,6 +39,7 @@ fn sum_of_quotas(claimants: [Claimant], rate: Rate) -> i128 {
 fn head_start(total: Count, claimants: [Claimant]) -> List<Int> {
   proved require can_be_met(total, claimants)
   claim every method: Method { is_on_course(result, total, claimants, method) }
+  claim leaves_little(result, total, claimants)
 
   // A binary search. The rate `low` is safe to start from, and `high` isn't.
   var low: Rate = 0, high = rate_end, left = total - sum_of_quotas(claimants, 0)
@@ -47,6 +48,8 @@ fn head_start(total: Count, claimants: [Claimant]) -> List<Int> {
 
     // A rate is safe if it gives just the minimums, or leaves a unit to spare for each claimant.
     invariant low == 0 or exact_quotas(claimants, low).sum() + claimants.size <= total
+    invariant high == rate_end or exact_quotas(claimants, high).sum() + claimants.size > total
+    invariant left == total - exact_quotas(claimants, low).sum()
 
     middle = low + (high - low) / 2
     spare = total - sum_of_quotas(claimants, middle)
@@ -59,5 +62,7 @@ fn head_start(total: Count, claimants: [Claimant]) -> List<Int> {
     quotas_are_on_course(total, claimants, method, low)
   }
 
+  proof next_rate_adds_little(claimants, low)
+  proof highest_rate_fills(claimants)
   claimants.map(claimant => claimant.quota(low))
 }
