@@ -78,10 +78,12 @@ rules.stet defines their terms.
   who has one, and then a total that the limits rule out. Of one claimant's faults, the weight comes
   first, then the minimum, and then the maximum.
 - `allot` always ends, and never overflows or panics, as long as memory lasts.
+- For n claimants it takes at most 3n² + 140(n + 1) steps, whatever the total, weights and limits.
+  A step is about one pass of a loop. The proof stops short of n log n, since the prover charges
+  each operation on a heap for all of the heap's items.
 
 ## What's only tested
 
 - That the formulas in rules.stet are the textbook methods. The tests compare the package with
   textbook examples, and with a slow model that works out the divisors separately.
-- The speed: that the shortcut leaves at most two units for each claimant to be handed out singly.
 - The wording of the messages.

@@ -28,7 +28,9 @@ fn beats(ours: Bid, theirs: Bid) -> Bool {
 // Adds to the shares until they reach the total.
 fn hand_out_rest(edit shares: [Int], total: Count, claimants: [Claimant], method: Method) {
   proved require can_be_met(total, claimants), is_on_course(shares, total, claimants, method)
+  proved require leaves_little(shares, total, claimants)
   claim shares == one_at_a_time(total, claimants, method)
+  claim cost.steps() <= 3 * claimants.size * claimants.size + 5 * claimants.size
 
   proof sum_on_course(shares, total, claimants, method)
   first_bids = List.filled_by(claimants.size, at => next_bid(claimants, method, at, shares[at]))
@@ -43,10 +45,15 @@ fn hand_out_rest(edit shares: [Int], total: Count, claimants: [Claimant], method
   }
 
   var left = total - shares.sum()
+  spec var rounds = 0
+  proof little_needs_few_rounds(shares, total, claimants)
   while left > 0 {
     invariant is_on_course(shares, total, claimants, method) and left == total - shares.sum()
     invariant are_bids_for(current, claimants, method, shares)
     invariant is_permutation(bids.items(), current) and is_heap(bids.items(), beats)
+    invariant 0 <= rounds <= 2 * claimants.size
+    invariant can_finish_in(2 * claimants.size - rounds, shares, total, claimants)
+    invariant cost.steps() <= (claimants.size + 3 + rounds) * claimants.size
     decreases left
 
     proof best_bid_precedes_all(bids.items(), current, claimants, method, shares)
@@ -58,6 +65,8 @@ fn hand_out_rest(edit shares: [Int], total: Count, claimants: [Claimant], method
     claimant = claimants[at]
     units = if claimant.weight == 0 { min(left, claimant.limit() - shares[at]) } else { 1 }
     proof winner_stays_on_course(shares, total, claimants, method, at, units)
+    proof round_makes_progress(2 * claimants.size - rounds, shares, total, claimants, at, units)
+    spec rounds += 1
     shares[at] += units
     left -= units
 

@@ -40,9 +40,11 @@ fn head_start(total: Count, claimants: [Claimant]) -> List<Int> {
   proved require can_be_met(total, claimants)
   claim every method: Method { is_on_course(result, total, claimants, method) }
   claim leaves_little(result, total, claimants)
+  claim cost.steps() <= 130 * (claimants.size + 1)
 
   // A binary search. The rate `low` is safe to start from, and `high` isn't.
   var low: Rate = 0, high = rate_end, left = total - sum_of_quotas(claimants, 0)
+  spec var halvings_left = 126
   while high - low > 1 and left > 2 * claimants.size {
     invariant 0 <= low < high <= rate_end
 
@@ -50,7 +52,10 @@ fn head_start(total: Count, claimants: [Claimant]) -> List<Int> {
     invariant low == 0 or exact_quotas(claimants, low).sum() + claimants.size <= total
     invariant high == rate_end or exact_quotas(claimants, high).sum() + claimants.size > total
     invariant left == total - exact_quotas(claimants, low).sum()
+    invariant 0 <= halvings_left <= 126 and high - low == 1 << halvings_left
+    invariant cost.steps() <= (127 - halvings_left) * (claimants.size + 1)
 
+    spec halvings_left -= 1
     middle = low + (high - low) / 2
     spare = total - sum_of_quotas(claimants, middle)
     if spare >= claimants.size { (low, left) = (middle, spare) } else { high = middle }

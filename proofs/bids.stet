@@ -83,7 +83,7 @@ proof fn winner_stays_on_course(
   require units == if claimants[i].weight == 0 { min(total - shares.sum(), room) } else { 1 }
 
   spec answer = one_at_a_time(total, claimants, method)
-  claim 0 < units and shares[i] + units <= answer[i] <= total
+  claim 0 < units <= room and shares[i] + units <= answer[i] <= total
 
   one_at_a_time_is_fair(total, claimants, method)
   no_share_exceeds_the_sum(claimants, answer)

@@ -28,3 +28,42 @@ proof fn highest_rate_fills(claimants: [Claimant]) {
     every claimant in claimants { claimant.limit() <= Int.max_value() }
   claim are_weighted_full(exact_quotas(claimants, (1 << 126) - 1), claimants)
 }
+
+// Each round gives out a unit. Once only the weightless have room, it fills one of them or is the
+// last.
+spec fn can_finish_in(rounds: Int, shares: [Int], total: Int, claimants: [Claimant]) -> Bool {
+  opaque
+
+  total - shares.sum() <= rounds
+    or (are_weighted_full(shares, claimants) and count_with_room(shares, claimants) <= rounds)
+}
+
+spec fn count_with_room(shares: [Int], claimants: [Claimant]) -> Int {
+  require shares.size == claimants.size
+
+  range_list(0, claimants.size).sum(at => if shares[at] < claimants[at].limit() { 1 } else { 0 })
+}
+
+proof fn little_needs_few_rounds(shares: [Int], total: Int, claimants: [Claimant]) {
+  require leaves_little(shares, total, claimants)
+  claim can_finish_in(2 * claimants.size, shares, total, claimants)
+}
+
+proof fn round_makes_progress(
+  rounds: Int,
+  shares: [Int],
+  total: Int,
+  claimants: [Claimant],
+  i: Int,
+  units: Int,
+) {
+  require can_finish_in(rounds, shares, total, claimants), shares.sum() < total
+  require shares.size == claimants.size, 0 <= i < claimants.size, shares[i] < claimants[i].limit()
+
+  spec room = claimants[i].limit() - shares[i]
+
+  require units == if claimants[i].weight == 0 { min(total - shares.sum(), room) } else { 1 }
+
+  claim rounds >= 1
+    and can_finish_in(rounds - 1, shares.with_item_at(i, shares[i] + units), total, claimants)
+}
