@@ -47,7 +47,7 @@ tie goes to whoever is listed first.
   weight has room for, which go in list order. To bar it from those, set its maximum to its minimum.
 - **Numbers** may be anything from 0 to the largest Int, 2^63 - 1. Their sums needn't fit in an Int.
 - **Large totals** skip the unit-by-unit work. For n claimants, the time grows as n log n whatever
-  the total. A million claimants and the largest total took 1 to 2 seconds and 80 MB.
+  the total. A million claimants and the largest total took 1 to 3 seconds and 80 MB.
 
 A request that can't be met fails with a `Refusal`, which you can print or match:
 
@@ -86,4 +86,7 @@ rules.stet defines their terms.
 
 - That the formulas in rules.stet are the textbook methods. The tests compare the package with
   textbook examples, and with a slow model that works out the divisors separately.
+- That the time grows as n log n, and not as n². test/large.stet divides huge totals among 200,000
+  random, equal or weightless claimants, against a limit on CPU time. The figures for a million
+  were measured by hand.
 - The wording of the messages.

@@ -1,11 +1,23 @@
-// Divides the largest total among many claimants, which would never end without the head start.
+// Divides huge totals among many claimants, against a limit on CPU time. The proofs only show that
+// the work is at most quadratic, and quadratic work on this many would be far over the limit.
 
 import apportion { Claimant, Method }
 import random
+import tasks
 
-const claimant_count = 50_000
+const claimant_count = 200_000
 
-fn main() {
+// This is over ten times what a call takes unoptimized, which leaves room for a slow machine.
+const limits = tasks.Limits { cpu: :total(30s) }
+
+fn allot_in_time(name: Str, total: Int, claimants: [Claimant], method: Method) -> List<Int> {
+  started = Clock.monotonic()
+  shares = tasks.isolated(limits: limits, () => apportion.allot(total, claimants, method))
+  Console.print("{name}, {method}: {Clock.monotonic() - started}")
+  shares
+}
+
+fn check_random_claimants() {
   var rng = random.new(1), claimants = List<Claimant>()
   for _ in 0..claimant_count {
     weight = rng.below(Int.max_value())
@@ -16,10 +28,7 @@ fn main() {
 
   total = Int.max_value()
   for method in Method.all {
-    started = Clock.monotonic()
-    shares = apportion.allot(total, claimants, method)
-    Console.print("{method}: {Clock.monotonic() - started}")
-
+    shares = allot_in_time("random", total, claimants, method)
     if shares.sum() != total { panic("the shares don't add up to the total") }
     for at, claimant in claimants {
       if not (claimant.minimum <= shares[at] <= (claimant.maximum else total)) {
@@ -27,4 +36,30 @@ fn main() {
       }
     }
   }
+}
+
+// Every claim ties, and all the quotas rise together, so the head start leaves the most it can.
+fn check_equal_claimants() {
+  claimants = List.filled(claimant_count, Claimant { weight: Int.max_value() })
+  share = Int.max_value() / claimant_count - 1
+  shares = allot_in_time("equal", (share + 1) * claimant_count - 1, claimants, :huntington_hill)
+  if shares != List.filled(claimant_count - 1, share + 1) + [share] {
+    panic("the last of equal claimants should be the one who goes short")
+  }
+}
+
+// The head start gives these nothing, so the whole total is left to hand out.
+fn check_weightless_claimants() {
+  maximum = 1 << 43
+  claimants = List.filled(claimant_count, Claimant { weight: 0, maximum })
+  shares = allot_in_time("weightless", maximum * (claimant_count - 1) + 5, claimants, :dhondt)
+  if shares != List.filled(claimant_count - 1, maximum) + [5] {
+    panic("weightless claimants should be filled in list order")
+  }
+}
+
+fn main() {
+  check_random_claimants()
+  check_equal_claimants()
+  check_weightless_claimants()
 }
