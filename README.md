@@ -62,12 +62,13 @@ A request that can't be met fails with a `Refusal`, which you can print or match
 
 ## What's proved
 
-These hold for every request and every method. The claims are on `allot` and in laws.stet, and
-rules.stet defines their terms.
+These hold for every request and every method. The claims are on `allot`, in laws.stet and in
+divisors.stet, and rules.stet defines their terms.
 
 - The shares add up to the total, and each is within its claimant's limits.
 - They're exactly the one-at-a-time answer, with claims compared in exact arithmetic and ties going
   to whoever is listed first. That covers the shortcut for large totals.
+- A claim's strength is its weight over the divisor in the table above, with the two rules for 0.
 - Raising the total never shrinks anyone's share.
 - Nobody gets less than a lighter claimant, or an equal one who is listed later, unless the one is
   at their maximum or the other at their minimum.
@@ -84,8 +85,8 @@ rules.stet defines their terms.
 
 ## What's only tested
 
-- That the formulas in rules.stet are the textbook methods. The tests compare the package with
-  textbook examples, and with a slow model that works out the divisors separately.
+- That the divisors in the table are the textbook ones. The tests compare the package with textbook
+  examples, and with a slow model that works out the divisors separately.
 - That the time grows as n log n, and not as n². test/large.stet divides huge totals among 200,000
   random, equal or weightless claimants, against a limit on CPU time. The figures for a million
   were measured by hand.

@@ -2,7 +2,7 @@
 
 pub module
 
-part handing_out, head_start, laws, priority, refusing, rules
+part divisors, handing_out, head_start, laws, priority, refusing, rules
 part proofs/bids, proofs/fairness, proofs/quotas, proofs/speed, proofs/strength
 
 import cost

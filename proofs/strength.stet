@@ -53,3 +53,16 @@ proof fn clear_lead_is_stronger(method: Method, w: Int, n: Int, v: Int, m: Int) 
   require w >= 0, n >= 0, v >= 0, m >= 0, w * m > v * (n + 1)
   claim is_stronger(method, w, n, v, m)
 }
+
+proof fn squares_keep_order(a: Int, b: Int, c: Int, x: Int, y: Int, z: Int) {
+  require a >= 0, b >= 0, c >= 0, x >= 0, y >= 0, z >= 0
+  claim (a * b * c > x * y * z)
+    == (square(a) * square(b) * square(c) > square(x) * square(y) * square(z))
+
+  square_keeps_order(a * b * c, x * y * z)
+}
+
+proof fn square_keeps_order(x: Int, y: Int) {
+  require x >= 0, y >= 0
+  claim (x > y) == (square(x) > square(y))
+}
