@@ -73,6 +73,10 @@ divisors.stet, and rules.stet defines their terms.
 - Nobody gets less than a lighter claimant, or an equal one who is listed later, unless the one is
   at their maximum or the other at their minimum.
 - A weight of 0 gets nothing past its minimum while anyone with weight has room.
+- Gaining weight never shrinks a claimant's own share.
+- If exactly proportional shares are whole numbers and within the limits, they're the ones given.
+- Under Huntington-Hill, Dean and Adams, nobody gets a second unit, unless their minimum calls for
+  it, while a claimant with weight and room has none.
 - A request is refused only if it has a negative number or no shares could meet it, and the reason
   given is true.
 - If several reasons are true, a negative total is given first, then the fault of the first claimant

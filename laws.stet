@@ -56,6 +56,92 @@ pub proof fn weightless_come_last(
   if can_be_met(total, claimants) { one_at_a_time_is_fair(total, claimants, method) }
 }
 
+// Under the methods whose first divisor is 0, nobody wins a second unit while a claimant with
+// weight and room has none.
+pub proof fn first_units_come_first(
+  total: Int,
+  claimants: [Claimant],
+  method: Method,
+  i: Size,
+  j: Size,
+) {
+  require method is :huntington_hill | :dean | :adams
+  require i < claimants.size, j < claimants.size, claimants[i].weight > 0, claimants[i].maximum != 0
+  claim if allot(total, claimants, method) returns shares {
+    shares[i] >= 1 or shares[j] <= max(claimants[j].minimum, 1)
+  }
+
+  if can_be_met(total, claimants) { one_at_a_time_is_fair(total, claimants, method) }
+}
+
+// If exactly proportional shares are whole numbers and within the limits, they're the ones given.
+pub proof fn exact_proportions_are_kept(
+  total: Int,
+  claimants: [Claimant],
+  method: Method,
+  exact: [Int],
+) {
+  spec whole = claimants.sum(claimant => claimant.weight)
+
+  require whole > 0, exact.sum() == total, are_within_limits(claimants, exact)
+  require every at in 0..claimants.size { exact[at] * whole == total * claimants[at].weight }
+
+  claim if allot(total, claimants, method) returns shares { shares == exact }
+
+  if not can_be_met(total, claimants) { return }
+  one_at_a_time_is_fair(total, claimants, method)
+  answer = one_at_a_time(total, claimants, method)
+  prove every i in 0..claimants.size { answer[i] >= exact[i] } by {
+    if answer[i] < exact[i] {
+      j = someone_gains(exact, answer, i)
+      proportional_lead_is_stronger(
+        method,
+        total,
+        whole,
+        claimants[i].weight,
+        exact[i],
+        claimants[j].weight,
+        exact[j],
+      )
+      precedence_widens(claimants, method, j, answer[j] - 1, i, answer[i], exact[j], exact[i] - 1)
+    }
+  }
+}
+
+// Gaining weight never shrinks a claimant's own share, if nothing else changes.
+pub proof fn gaining_weight_never_hurts(
+  total: Int,
+  before: [Claimant],
+  after: [Claimant],
+  method: Method,
+  i: Size,
+) {
+  require i < before.size, after.size == before.size, after[i].weight >= before[i].weight
+  require after[i].minimum == before[i].minimum, after[i].maximum == before[i].maximum
+  require every at in 0..before.size { at == i or after[at] == before[at] }
+  claim if allot(total, before, method) returns shares {
+    if allot(total, after, method) returns later { shares[i] <= later[i] }
+  }
+
+  if not (can_be_met(total, before) and can_be_met(total, after)) { return }
+  one_at_a_time_is_fair(total, before, method)
+  one_at_a_time_is_fair(total, after, method)
+  (first, second) = (one_at_a_time(total, before, method), one_at_a_time(total, after, method))
+  if first[i] <= second[i] { return }
+
+  // Then i lost a unit to some j, whose claim to it was weaker even before.
+  j = someone_gains(first, second, i)
+  precedence_widens(before, method, i, first[i] - 1, j, first[j], second[i], second[j] - 1)
+  more_weight_strengthens(
+    method,
+    before[i].weight,
+    after[i].weight,
+    second[i],
+    before[j].weight,
+    second[j] - 1,
+  )
+}
+
 // If any shares at all would meet a request that has no negative numbers, it isn't refused.
 pub proof fn no_needless_refusal(total: Int, claimants: [Claimant], method: Method, shares: [Int]) {
   require every claimant in claimants { claimant.weight >= 0 and claimant.minimum >= 0 }

@@ -147,3 +147,16 @@ proof fn one_at_a_time_only_adds(total: Int, larger: Int, claimants: [Claimant],
     one_at_a_time_only_adds(total, larger - 1, claimants, method)
   }
 }
+
+// If the same total is shared in another way that gives claimant i less, this one gets more.
+spec fn someone_gains(before: [Int], after: [Int], i: Int) -> Int {
+  require before.size == after.size,
+    before.sum() == after.sum(),
+    0 <= i < before.size,
+    after[i] < before[i]
+  claim 0 <= result < before.size and after[result] > before[result]
+
+  prove any j in 0..before.size { after[j] > before[j] }
+
+  range_list(0, before.size).find_where(j => after[j] > before[j]) else 0
+}

@@ -66,3 +66,32 @@ proof fn square_keeps_order(x: Int, y: Int) {
   require x >= 0, y >= 0
   claim (x > y) == (square(x) > square(y))
 }
+
+// A claim that beats or ties with another still does if its weight rises from w to `heavier`.
+proof fn more_weight_strengthens(method: Method, w: Int, heavier: Int, n: Int, v: Int, m: Int) {
+  require 0 <= w <= heavier, n >= 0, v >= 0, m >= 0
+  claim if is_stronger(method, w, n, v, m) { is_stronger(method, heavier, n, v, m) }
+  claim if is_stronger(method, v, m, heavier, n) { is_stronger(method, v, m, w, n) }
+
+  prove not is_stronger(method, w, n, heavier, n)
+
+  if is_stronger(method, w, n, v, m) { strengths_are_ordered(method, w, n, heavier, n, v, m) }
+  if is_stronger(method, v, m, heavier, n) { strengths_are_ordered(method, v, m, w, n, heavier, n) }
+}
+
+// If n and m are exactly proportional shares, the claim to the one's last unit is stronger than any
+// claim to go past the other.
+proof fn proportional_lead_is_stronger(
+  method: Method,
+  total: Int,
+  whole: Int,
+  w: Int,
+  n: Int,
+  v: Int,
+  m: Int,
+) {
+  require w >= 0, n > 0, v >= 0, m >= 0, whole > 0, n * whole == total * w, m * whole == total * v
+  claim is_stronger(method, w, n - 1, v, m)
+
+  prove w > 0 and w * m == v * n
+}
