@@ -16,6 +16,16 @@ test "six states on which all five methods disagree" {
   expect allot(36, states, :dhondt) == [11, 9, 7, 5, 3, 1]
 }
 
+test "the README's example" {
+  teams = [
+    Claimant { weight: 5, maximum: 40 },
+    Claimant { weight: 1, minimum: 10 },
+    Claimant { weight: 3 },
+  ]
+
+  expect allot(100, teams, :sainte_lague) == [40, 15, 45]
+}
+
 test "a tie goes to whoever is listed first" {
   expect allot(5, weighing([7, 7, 7]), each(Method.all)) == [2, 2, 1]
 

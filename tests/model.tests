@@ -1,7 +1,7 @@
 // Compares the package with a slow model, which is written from the spec's words and the textbook
 // divisors. It uses big integers, and none of the package's code.
 
-import apportion { Claimant, Method }
+import apportion { Claimant, Method, Refusal }
 import big { Integer }
 
 // The square of the divisor, as a numerator and a denominator.
@@ -52,6 +52,20 @@ fn next_winner(claimants: [Claimant], method: Method, shares: [Int]) -> Int? {
   winner
 }
 
+// Expects that the maximums rule out the total, and that the refusal says just that.
+fn expect_no_room(total: Int, claimants: [Claimant], method: Method) {
+  room = claimants.sum(claimant => i128(claimant.maximum else 0))
+  expect claimants.all(claimant => claimant.maximum is not none) and room < total
+
+  reason: Refusal = if claimants.is_empty() {
+    :no_claimants
+  } else {
+    :total_above_maximums(Int(room))
+  }
+
+  expect apportion.allot(total, claimants, method) fails given and given == reason
+}
+
 // Tries each total from the sum of the minimums up, until it's tried `count` or everyone is full.
 fn expect_model_shares(claimants: [Claimant], method: Method, count: Int) {
   var shares = claimants.map(claimant => claimant.minimum)
@@ -59,8 +73,7 @@ fn expect_model_shares(claimants: [Claimant], method: Method, count: Int) {
     total = shares.sum()
     expect apportion.allot(total, claimants, method) == shares
     winner = next_winner(claimants, method, shares) else {
-      expect apportion.allot(total + 1, claimants, method) fails :total_above_maximums(_)
-        | :no_claimants
+      expect_no_room(total + 1, claimants, method)
       return
     }
 
@@ -121,8 +134,7 @@ test "a total of any size gets the model's shares" (
 
   var total = claimants.sum(claimant => claimant.minimum) + extra / 2
   shares = apportion.allot(total, claimants, method) catch _ {
-    expect claimants.all(claimant => claimant.maximum is not none)
-    expect claimants.sum(claimant => i128(claimant.maximum else 0)) < total
+    expect_no_room(total, claimants, method)
     return
   }
 
