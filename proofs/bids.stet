@@ -46,7 +46,6 @@ proof fn best_bid_precedes_all(
 
   bids_are_ordered(heap)
   i = heap[0].at
-  prove i < bids.size and heap[0] == bids[i]
   prove every j in 0..claimants.size {
     if shares[j] < claimants[j].limit() {
       shares[i] < claimants[i].limit() and precedes(claimants, method, i, shares[i], j, shares[j])

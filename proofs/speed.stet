@@ -18,6 +18,7 @@ proof fn next_rate_adds_little(claimants: [Claimant], rate: Int) {
   claim exact_quotas(claimants, rate + 1).sum()
     <= exact_quotas(claimants, rate).sum() + claimants.size
 
+  // A weight is below 2^63, so one step of the rate adds at most a unit to each quota.
   prove every claimant in claimants {
     exact_quota(claimant, rate + 1) <= exact_quota(claimant, rate) + 1
   }

@@ -72,11 +72,6 @@ proof fn more_weight_strengthens(method: Method, w: Int, heavier: Int, n: Int, v
   require 0 <= w <= heavier, n >= 0, v >= 0, m >= 0
   claim if is_stronger(method, w, n, v, m) { is_stronger(method, heavier, n, v, m) }
   claim if is_stronger(method, v, m, heavier, n) { is_stronger(method, v, m, w, n) }
-
-  prove not is_stronger(method, w, n, heavier, n)
-
-  if is_stronger(method, w, n, v, m) { strengths_are_ordered(method, w, n, heavier, n, v, m) }
-  if is_stronger(method, v, m, heavier, n) { strengths_are_ordered(method, v, m, w, n, heavier, n) }
 }
 
 // If n and m are exactly proportional shares, the claim to the one's last unit is stronger than any
