@@ -87,6 +87,9 @@ divisors.stet, and rules.stet defines their terms.
   A step is about one pass of a loop. The proof stops short of n log n, since the prover charges
   each operation on a heap for all of the heap's items.
 
+The proofs assume the claims of Stet's standard library, such as its heap's, and Stet's way of
+counting steps. None of these rules is left to a check at run time.
+
 ## What's only tested
 
 - That the divisors in the table are the textbook ones. The tests compare the package with textbook
