@@ -18,9 +18,10 @@
 7. Nobody gets less than a lighter claimant, unless a minimum or a maximum forces it.
 8. Gaining weight never shrinks a claimant's own share.
 9. Shares that are exactly proportional, whole and within the limits are the ones given.
-10. If several reasons for a refusal apply, a negative total is reported first, then the fault of the
-    first claimant who has one, and then a total that the limits rule out. Of one claimant's faults,
-    a negative weight comes first, then a negative minimum, and then a maximum below the minimum.
+10. If several reasons for a refusal apply, a negative total is reported first, then the fault of
+    the first claimant who has one, and then a total that the limits rule out. Of one claimant's
+    faults, a negative weight comes first, then a negative minimum, and then a maximum below the
+    minimum.
 11. The work has a limit that depends only on the number of claimants.
 
 ## Other rules

@@ -83,12 +83,12 @@ divisors.stet, and rules.stet defines their terms.
   who has one, and then a total that the limits rule out. Of one claimant's faults, the weight comes
   first, then the minimum, and then the maximum.
 - `allot` always ends, and never overflows or panics, as long as memory lasts.
-- For n claimants it takes at most 3n² + 140(n + 1) steps, whatever the total, weights and limits.
-  A step is about one pass of a loop. The proof stops short of n log n, since the prover charges
-  each operation on a heap for all of the heap's items.
+- Whatever the total, weights and limits, the shortcut's search takes at most 126 passes, and what's
+  left is handed out in at most two rounds for each claimant. These are invariants of the loops in
+  head_start.stet and handing_out.stet. What a pass or a round costs is only tested.
 
-The proofs assume the claims of Stet's standard library, such as its heap's, and Stet's way of
-counting steps. None of these rules is left to a check at run time.
+The proofs assume the claims of Stet's standard library, such as its heap's. None of these rules is
+left to a check at run time.
 
 ## What's only tested
 

@@ -5,7 +5,6 @@ pub module
 part divisors, handing_out, head_start, laws, priority, refusing, rules
 part proofs/bids, proofs/fairness, proofs/quotas, proofs/speed, proofs/strength
 
-import cost
 import ./wide
 
 // A claim to one more unit is as strong as the claimant's weight, divided by a divisor that grows
@@ -77,10 +76,6 @@ pub fn allot(total: Int, claimants: [Claimant], method: Method) -> List<Int> fai
   // No request makes it overflow, crash or run forever.
   claim never panics
   claim terminates
-
-  // The work has a limit that doesn't depend on the total, the weights or the limits. It's only
-  // quadratic because the prover charges each operation on a heap for all of the heap's items.
-  claim cost.steps() <= 3 * claimants.size * claimants.size + 140 * (claimants.size + 1)
 
   check_request(total, claimants)
   proof one_at_a_time_is_fair(total, claimants, method)

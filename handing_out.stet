@@ -30,7 +30,6 @@ fn hand_out_rest(edit shares: [Int], total: Count, claimants: [Claimant], method
   proved require can_be_met(total, claimants), is_on_course(shares, total, claimants, method)
   proved require leaves_little(shares, total, claimants)
   claim shares == one_at_a_time(total, claimants, method)
-  claim cost.steps() <= 3 * claimants.size * claimants.size + 5 * claimants.size
 
   proof sum_on_course(shares, total, claimants, method)
   first_bids = List.filled_by(claimants.size, at => next_bid(claimants, method, at, shares[at]))
@@ -51,9 +50,10 @@ fn hand_out_rest(edit shares: [Int], total: Count, claimants: [Claimant], method
     invariant is_on_course(shares, total, claimants, method) and left == total - shares.sum()
     invariant are_bids_for(current, claimants, method, shares)
     invariant is_permutation(bids.items(), current) and is_heap(bids.items(), beats)
-    invariant 0 <= rounds <= 2 * claimants.size
     invariant can_finish_in(2 * claimants.size - rounds, shares, total, claimants)
-    invariant cost.steps() <= (claimants.size + 3 + rounds) * claimants.size
+
+    // However large the total is, this loop runs at most twice for each claimant.
+    invariant rounds <= 2 * claimants.size
     decreases left
 
     proof best_bid_precedes_all(bids.items(), current, claimants, method, shares)

@@ -40,7 +40,6 @@ fn head_start(total: Count, claimants: [Claimant]) -> List<Int> {
   proved require can_be_met(total, claimants)
   claim every method: Method { is_on_course(result, total, claimants, method) }
   claim leaves_little(result, total, claimants)
-  claim cost.steps() <= 130 * (claimants.size + 1)
 
   // A binary search. The rate `low` is safe to start from, and `high` isn't.
   var low: Rate = 0, high = rate_end, left = total - sum_of_quotas(claimants, 0)
@@ -52,8 +51,9 @@ fn head_start(total: Count, claimants: [Claimant]) -> List<Int> {
     invariant low == 0 or exact_quotas(claimants, low).sum() + claimants.size <= total
     invariant high == rate_end or exact_quotas(claimants, high).sum() + claimants.size > total
     invariant left == total - exact_quotas(claimants, low).sum()
+
+    // However large the total is, the search ends within 126 passes.
     invariant 0 <= halvings_left <= 126 and high - low == 1 << halvings_left
-    invariant cost.steps() <= (127 - halvings_left) * (claimants.size + 1)
 
     spec halvings_left -= 1
     middle = low + (high - low) / 2

@@ -1,5 +1,6 @@
-// Divides huge totals among many claimants, against a limit on CPU time. The proofs only show that
-// the work is at most quadratic, and quadratic work on this many would be far over the limit.
+// Divides huge totals among many claimants, against a limit on CPU time. The proofs count the
+// loops' passes, but not what each one costs. Quadratic work on this many would be far over the
+// limit.
 
 import apportion { Claimant, Method }
 import random
