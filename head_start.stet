@@ -69,5 +69,8 @@ fn head_start(total: Count, claimants: [Claimant]) -> List<Int> {
 
   proof next_rate_adds_little(claimants, low)
   proof highest_rate_fills(claimants)
+
+  // Without this step the proof only just passes here, and fails in an importer.
+  prove leaves_little(exact_quotas(claimants, low), total, claimants)
   claimants.map(claimant => claimant.quota(low))
 }
