@@ -85,4 +85,8 @@ pub fn allot(total: Int, claimants: [Claimant], method: Method) -> List<Int> fai
 }
 
 // The most that this claimant could ever get. No total is larger than the largest Int.
-fn Claimant.limit(self) -> Int { @maximum else Int.max_value() }
+fn Claimant.limit(self) -> Int {
+  claim result == @ceiling()
+
+  @maximum else Int.max_value()
+}

@@ -55,6 +55,10 @@ spec fn Claimant.allows(self, share: Int) -> Bool {
   @minimum <= share and if @maximum is some(most) { share <= most } else { true }
 }
 
+// A claimant's maximum, or else the largest Int. Proofs use this and not the code's `limit`, since
+// an importer can't rule out panics by a proof that assumes that the code it calls returns.
+spec fn Claimant.ceiling(self) -> Int { @maximum else (1 << 63) - 1 }
+
 spec fn Claimant.is_well_formed(self) -> Bool {
   @weight >= 0 and @minimum >= 0 and @allows(@minimum)
 }

@@ -3,7 +3,7 @@
 part of apportion
 
 spec fn Bid.is_for(self, claimant: Claimant, method: Method, held: Int) -> Bool {
-  @is_full == (held >= claimant.limit())
+  @is_full == (held >= claimant.ceiling())
     and @priority.numerator == top(method, claimant.weight, held)
     and @priority.denominator == bottom(method, claimant.weight, held)
 }
@@ -26,8 +26,8 @@ proof fn bids_are_ordered(bids: [Bid]) { claim is_strict_weak_order(bids, beats)
 // If anyone has room, claimant i does, and their claim precedes all others that are open.
 spec fn is_next(claimants: [Claimant], method: Method, shares: [Int], i: Int) -> Bool {
   0 <= i < claimants.size and shares.size == claimants.size and every j in 0..claimants.size {
-    if shares[j] < claimants[j].limit() {
-      shares[i] < claimants[i].limit() and precedes(claimants, method, i, shares[i], j, shares[j])
+    if shares[j] < claimants[j].ceiling() {
+      shares[i] < claimants[i].ceiling() and precedes(claimants, method, i, shares[i], j, shares[j])
     }
   }
 }
@@ -47,8 +47,8 @@ proof fn best_bid_precedes_all(
   bids_are_ordered(heap)
   i = heap[0].at
   prove every j in 0..claimants.size {
-    if shares[j] < claimants[j].limit() {
-      shares[i] < claimants[i].limit() and precedes(claimants, method, i, shares[i], j, shares[j])
+    if shares[j] < claimants[j].ceiling() {
+      shares[i] < claimants[i].ceiling() and precedes(claimants, method, i, shares[i], j, shares[j])
     }
   } by {
     (w, v) = (claimants[i].weight, claimants[j].weight)
@@ -77,7 +77,7 @@ proof fn winner_stays_on_course(
   require can_be_met(total, claimants), total <= Int.max_value(), shares.sum() < total
   require is_on_course(shares, total, claimants, method), is_next(claimants, method, shares, i)
 
-  spec room = claimants[i].limit() - shares[i]
+  spec room = claimants[i].ceiling() - shares[i]
 
   require units == if claimants[i].weight == 0 { min(total - shares.sum(), room) } else { 1 }
 

@@ -10,7 +10,7 @@ spec fn is_on_course(shares: [Int], total: Int, claimants: [Claimant], method: M
 }
 
 spec fn exact_quota(claimant: Claimant, rate: Int) -> Int {
-  max(min(claimant.weight * rate / (1 << 63), claimant.limit()), claimant.minimum)
+  max(min(claimant.weight * rate / (1 << 63), claimant.ceiling()), claimant.minimum)
 }
 
 spec fn exact_quotas(claimants: [Claimant], rate: Int) -> [Int] {

@@ -9,7 +9,7 @@ spec fn leaves_little(shares: [Int], total: Int, claimants: [Claimant]) -> Bool 
 
 spec fn are_weighted_full(shares: [Int], claimants: [Claimant]) -> Bool {
   shares.size == claimants.size and every at in 0..claimants.size {
-    claimants[at].weight == 0 or shares[at] == claimants[at].limit()
+    claimants[at].weight == 0 or shares[at] == claimants[at].ceiling()
   }
 }
 
@@ -26,7 +26,7 @@ proof fn next_rate_adds_little(claimants: [Claimant], rate: Int) {
 
 proof fn highest_rate_fills(claimants: [Claimant]) {
   require are_well_formed(claimants),
-    every claimant in claimants { claimant.limit() <= Int.max_value() }
+    every claimant in claimants { claimant.ceiling() <= Int.max_value() }
   claim are_weighted_full(exact_quotas(claimants, (1 << 126) - 1), claimants)
 }
 
@@ -42,7 +42,7 @@ spec fn can_finish_in(rounds: Int, shares: [Int], total: Int, claimants: [Claima
 spec fn count_with_room(shares: [Int], claimants: [Claimant]) -> Int {
   require shares.size == claimants.size
 
-  range_list(0, claimants.size).sum(at => if shares[at] < claimants[at].limit() { 1 } else { 0 })
+  range_list(0, claimants.size).sum(at => if shares[at] < claimants[at].ceiling() { 1 } else { 0 })
 }
 
 proof fn little_needs_few_rounds(shares: [Int], total: Int, claimants: [Claimant]) {
@@ -59,9 +59,9 @@ proof fn round_makes_progress(
   units: Int,
 ) {
   require can_finish_in(rounds, shares, total, claimants), shares.sum() < total
-  require shares.size == claimants.size, 0 <= i < claimants.size, shares[i] < claimants[i].limit()
+  require shares.size == claimants.size, 0 <= i < claimants.size, shares[i] < claimants[i].ceiling()
 
-  spec room = claimants[i].limit() - shares[i]
+  spec room = claimants[i].ceiling() - shares[i]
 
   require units == if claimants[i].weight == 0 { min(total - shares.sum(), room) } else { 1 }
 
