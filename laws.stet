@@ -2,8 +2,15 @@
 
 part of apportion
 
+// A proof's numbers and lists have no limits, and code's do. Every request that a program can make
+// fits. Each law has to require that itself, or it isn't proved when an importer uses it.
+spec fn fits_in_code(total: Int, claimants: [Claimant]) -> Bool {
+  Int.min_value() <= total <= Int.max_value() and claimants.size <= 1 << 48
+}
+
 // Raising the total never shrinks anyone's share.
 pub proof fn no_share_shrinks(total: Int, larger: Int, claimants: [Claimant], method: Method) {
+  require fits_in_code(total, claimants), fits_in_code(larger, claimants)
   require total <= larger
   claim if allot(total, claimants, method) returns shares {
     if allot(larger, claimants, method) returns later {
@@ -23,6 +30,7 @@ pub proof fn nobody_is_overtaken(
   i: Size,
   j: Size,
 ) {
+  require fits_in_code(total, claimants)
   require i < claimants.size, j < claimants.size
 
   spec (w, v) = (claimants[i].weight, claimants[j].weight)
@@ -48,6 +56,7 @@ pub proof fn weightless_come_last(
   i: Size,
   j: Size,
 ) {
+  require fits_in_code(total, claimants)
   require i < claimants.size, j < claimants.size, claimants[i].weight == 0, claimants[j].weight > 0
   claim if allot(total, claimants, method) returns shares {
     shares[i] == claimants[i].minimum or claimants[j].maximum == shares[j]
@@ -65,6 +74,7 @@ pub proof fn first_units_come_first(
   i: Size,
   j: Size,
 ) {
+  require fits_in_code(total, claimants)
   require method is :huntington_hill | :dean | :adams
   require i < claimants.size, j < claimants.size, claimants[i].weight > 0, claimants[i].maximum != 0
   claim if allot(total, claimants, method) returns shares {
@@ -83,6 +93,7 @@ pub proof fn exact_proportions_are_kept(
 ) {
   spec whole = claimants.sum(claimant => claimant.weight)
 
+  require fits_in_code(total, claimants)
   require whole > 0, exact.sum() == total, are_within_limits(claimants, exact)
   require every at in 0..claimants.size { exact[at] * whole == total * claimants[at].weight }
 
@@ -116,6 +127,7 @@ pub proof fn gaining_weight_never_hurts(
   method: Method,
   i: Size,
 ) {
+  require fits_in_code(total, before)
   require i < before.size, after.size == before.size, after[i].weight >= before[i].weight
   require after[i].minimum == before[i].minimum, after[i].maximum == before[i].maximum
   require every at in 0..before.size { at == i or after[at] == before[at] }
@@ -144,6 +156,7 @@ pub proof fn gaining_weight_never_hurts(
 
 // If any shares at all would meet a request that has no negative numbers, it isn't refused.
 pub proof fn no_needless_refusal(total: Int, claimants: [Claimant], method: Method, shares: [Int]) {
+  require fits_in_code(total, claimants)
   require every claimant in claimants { claimant.weight >= 0 and claimant.minimum >= 0 }
   require shares.sum() == total, are_within_limits(claimants, shares)
   claim allot(total, claimants, method) succeeds
