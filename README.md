@@ -69,11 +69,11 @@ divisors.stet, and rules.stet defines their terms.
 - They're exactly the one-at-a-time answer, with claims compared in exact arithmetic and ties going
   to whoever is listed first. That covers the shortcut for large totals.
 - A claim's strength is its weight over the divisor in the table above, with the two rules for 0.
-- Raising the total never shrinks anyone's share.
+- Raising the total never shrinks anyone's share, if nothing else changes.
 - Nobody gets less than a lighter claimant, or an equal one who is listed later, unless the one is
   at their maximum or the other at their minimum.
 - A weight of 0 gets nothing past its minimum while anyone with weight has room.
-- Gaining weight never shrinks a claimant's own share.
+- Gaining weight never shrinks a claimant's own share, if nothing else changes.
 - If exactly proportional shares are whole numbers and within the limits, they're the ones given.
 - Under Huntington-Hill, Dean and Adams, nobody gets a second unit, unless their minimum calls for
   it, while a claimant with weight and room has none.
@@ -84,11 +84,14 @@ divisors.stet, and rules.stet defines their terms.
   first, then the minimum, and then the maximum.
 - `allot` always ends, and never overflows or panics, as long as memory lasts.
 - Whatever the total, weights and limits, the shortcut's search takes at most 126 passes, and what's
-  left is handed out in at most two rounds for each claimant. These are invariants of the loops in
+  left is handed out among n claimants in at most 2n rounds. These are invariants of the loops in
   head_start.stet and handing_out.stet. What a pass or a round costs is only tested.
 
 The proofs assume the claims of Stet's standard library, such as its heap's. None of these rules is
 left to a check at run time.
+
+Your own program can rely on them. It can call `allot` under `must not panic`, and use `allot`'s
+claims and the laws in its own proofs, as test/relying/main.stet does.
 
 ## What's only tested
 
@@ -98,3 +101,5 @@ left to a check at run time.
   random, equal or weightless claimants, against a limit on CPU time. The figures for a million
   were measured by hand.
 - The wording of the messages.
+- That the proofs also go through in a program that imports the package, where Stet searches for
+  them again. test/importer.sh tries two such programs.
