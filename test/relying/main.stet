@@ -76,6 +76,7 @@ pub proof fn lone_team_is_never_refused(total: Size, method: Method) {
 
   claim apportion.allot(total, teams, method) succeeds
 
+  // The claim follows without this law, but the test is that an importer can use it.
   apportion.no_needless_refusal(total, teams, method, [total])
 }
 
