@@ -91,7 +91,7 @@ The proofs assume the claims of Stet's standard library, such as its heap's. Non
 left to a check at run time.
 
 Your own program can rely on them. It can call `allot` under `must not panic`, and use `allot`'s
-claims and the laws in its own proofs, as test/relying/main.stet does.
+claims and the laws in its own proofs, as tests/relying/main.stet does.
 
 ## What's only tested
 

@@ -20,5 +20,5 @@ stet prove
 test "$(stet run)" = "[40, 15, 45]"
 
 # Claims that rest on each of the package's promises.
-sed 's|^import apportion|import local/apportion|' "$package/test/relying/main.stet" > src/main.stet
+sed 's|^import apportion|import local/apportion|' "$package/tests/relying/main.stet" > src/main.stet
 stet prove
