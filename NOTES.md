@@ -1,13 +1,14 @@
 # Notes
 
 ## Open questions
-- **Are two first units a tie under Huntington-Hill, Adams and Dean?** Those methods divide by 0
-  for a claimant who has nothing yet, and SPEC.md doesn't say how two such claims compare. Calling
-  them a tie would give a single seat to a party of 1 voter that's listed before a party of a
-  million. So the heavier claimant goes first, and only equal weights tie. It shows only when there
-  are too few units for everyone to get one.
+None. The owner has decided the two that were open:
+- **First units.** Of two first units that divide by 0, the heavier wins, and only equal weights tie.
+- **Weights of 0.** Units that only weights of 0 have room for go in list order.
 
 ## Rules that must always hold
+These are about one list of claimants. With groups, 5, 7 and 9 hold only within each list, where a
+group counts as one claimant with its working limits, and 16 takes the place of 10.
+
 1. The shares add up to the total.
 2. Nobody gets less than their minimum or more than their maximum.
 3. A request is refused only if it's malformed or can't be met, and the reason given is true.
@@ -23,8 +24,27 @@
     faults, a negative weight comes first, then a negative minimum, and then a maximum below the
     minimum.
 11. The work has a limit that depends only on the number of claimants.
-12. A program that imports the package can rest its own claims on `allot`'s and on the laws, and
+12. A program that imports the package can rest its own claims on the package's and on the laws, and
     can say `must not panic`.
+
+With groups, nested to any depth:
+
+13. The top shares add up to the total, each group's share is the sum of its members', and every
+    claimant and group stays within its own limits.
+14. Each list is divided by rule 5, using working limits. A group's working minimum is the larger of
+    its own and the sum of its members'. Its working maximum is the smaller of its own and the sum
+    of its members', and that sum is no limit if any member has none. So an empty group takes
+    nothing. A group weighs its own weight or, if it pools, the sum of its members' weights.
+15. A request is refused only if it's malformed or no shares could meet it, and the reason given is
+    true. A pooled weight above 2^63 - 1 counts as malformed.
+16. A negative total is reported first. Next is the first entry, taking a group before its members,
+    whose own numbers have one of rule 10's faults. Next is the first group, taking members before
+    their group, whose pooled weight is too large, or else whose members need more than its maximum,
+    or else can take less than its minimum. Last is a total that the top working limits rule out.
+17. Raising the total never shrinks the share of any claimant or group, if nothing else changes.
+18. A request with no groups gets the shares that `allot` gives.
+19. The time doesn't grow with the total, and stays near `allot`'s for as many entries, however
+    they're nested.
 
 ## Other rules
 - A minimum counts toward a share. A claimant who starts with 3 units bids for a fourth.
