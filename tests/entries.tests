@@ -1,0 +1,27 @@
+// Short ways to write a request's entries in a test.
+
+import apportion { Claimant, Entry, Group }
+
+pub fn one(weight: Int, minimum: Int = 0, maximum: Int? = none) -> Entry {
+  :claimant(Claimant { weight, minimum, maximum })
+}
+
+pub fn group(
+  weight: Int,
+  take members: List<Entry>,
+  minimum: Int = 0,
+  maximum: Int? = none,
+) -> Entry {
+  :group(Group { weight: :own(weight), members, minimum, maximum })
+}
+
+pub fn pool(take members: List<Entry>, minimum: Int = 0, maximum: Int? = none) -> Entry {
+  :group(Group { weight: :pooled, members, minimum, maximum })
+}
+
+// Pools that are each the only member of the one before, with `innermost` in the last.
+pub fn chain(depth: Int, take innermost: Entry) -> List<Entry> {
+  var entries: List<Entry> = [innermost]
+  for _ in 0..depth { entries = [pool(entries)] }
+  entries
+}
