@@ -1,0 +1,51 @@
+// Works out what each entry weighs, and its working limits.
+
+part of apportion
+
+// An entry's weight and working limits, or the sums of those for a list. They're exact, and so may
+// be too large for an Int. A maximum of none is no limit.
+type Figures { weight: i128, minimum: i128, maximum: i128? }
+
+// Returns each row's figures.
+fn measure(layout: Layout) -> List<Figures> {
+  var figures = List.filled(layout.rows.size, Figures { weight: 0, minimum: 0, maximum: 0 })
+
+  // Members come after their group, so they're measured before it.
+  for row in reverse 0..layout.rows.size {
+    sums = add_up(figures[layout.starts[row]..layout.starts[row + 1]])
+    figures[row] = layout.rows[row].figures(sums)
+  }
+
+  figures
+}
+
+fn add_up(list: [Figures]) -> Figures {
+  var sums = Figures { weight: 0, minimum: 0, maximum: 0 }
+  for figures in list {
+    sums.weight += figures.weight
+    sums.minimum += figures.minimum
+    sums.maximum = if sums.maximum is some(room) and figures.maximum is some(more) {
+      room + more
+    } else {
+      none
+    }
+  }
+
+  sums
+}
+
+// `sums` is what this entry's members add up to.
+fn Entry.figures(self, sums: Figures) -> Figures {
+  match self {
+    :claimant(Claimant { weight, minimum, maximum }) => Figures { weight, minimum, maximum }
+    :group(group) => Figures {
+      weight: if group.weight is :own(weight) { weight } else { sums.weight },
+      minimum: max(group.minimum, sums.minimum),
+      maximum: if group.maximum is some(most) {
+        min(most, sums.maximum else most)
+      } else {
+        sums.maximum
+      },
+    }
+  }
+}
