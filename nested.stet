@@ -10,6 +10,54 @@ pub data Group { weight: GroupWeight, members: List<Entry>, minimum: Int = 0, ma
 // A group that pools weighs the sum of its members' weights.
 pub type GroupWeight = own(Int) | pooled
 
+// Why a request with groups can't be met. If several reasons apply, the one that's listed first
+// here is given.
+pub type NestedRefusal =
+  | negative_total
+  // Holds the entry's place, which is its index in each list from the top down.
+  | faulty_entry(List<Size>, Fault)
+  // These three are as in Refusal, for the top entries' working limits.
+  | total_below_minimums(i128)
+  | no_claimants
+  | total_above_maximums(Int)
+
+// What's wrong with one entry. Of one entry's faults, the one that's listed first here is given.
+pub type Fault =
+  // Faults in an entry's own numbers are looked for first, in a group before its members.
+  | negative_weight
+  | negative_minimum
+  | maximum_below_minimum
+  // Faults in what a group's members add up to are looked for next, in members before their group.
+  | pooled_weight_too_large
+  // Holds the sum of the members' working minimums, which is above the group's own maximum.
+  | members_need_more(i128)
+  // Holds the sum of the members' working maximums, which is below the group's own minimum.
+  | members_take_less(Int)
+
+NestedRefusal is Shown {
+  fn text(self) -> Text {
+    match self {
+      :negative_total => Refusal.negative_total.text()
+      :faulty_entry(place, fault) => fault.text_at(place.map(index => "{index}").join(", "))
+      :total_below_minimums(needed) => Refusal.total_below_minimums(needed).text()
+      :no_claimants => Refusal.no_claimants.text()
+      :total_above_maximums(room) => Refusal.total_above_maximums(room).text()
+    }
+  }
+}
+
+fn Fault.text_at(self, place: Str) -> Text {
+  match self {
+    :negative_weight => "the entry at place {place} has a negative weight"
+    :negative_minimum => "the entry at place {place} has a negative minimum"
+    :maximum_below_minimum => "the entry at place {place} has a maximum below its minimum"
+    :pooled_weight_too_large => "the pooled weight of the group at place {place} is too large"
+    :members_need_more(needed) =>
+      "the members of the group at place {place} need {needed}, which is more than its maximum"
+    :members_take_less(room) => "the members of the group at place {place} can take only {room}, which is less than its minimum"
+  }
+}
+
 fn Entry.members(self) -> [Entry] {
   match self {
     :claimant(_) => []
