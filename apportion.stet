@@ -3,7 +3,7 @@
 pub module
 
 part divisors, handing_out, head_start, laws, priority, refusing, rules
-part nested, nested/figures, nested/layout, nested/refusing
+part nested, nested/dividing, nested/figures, nested/layout, nested/refusing
 part proofs/bids, proofs/fairness, proofs/quotas, proofs/speed, proofs/strength
 
 import ./wide

@@ -10,6 +10,10 @@ pub data Group { weight: GroupWeight, members: List<Entry>, minimum: Int = 0, ma
 // A group that pools weighs the sum of its members' weights.
 pub type GroupWeight = own(Int) | pooled
 
+// What one entry gets. A group's has a share for each of its members, in order, and a claimant's
+// has none.
+pub data Share { units: Int, members: List<Share> = [] }
+
 // Why a request with groups can't be met. If several reasons apply, the one that's listed first
 // here is given.
 pub type NestedRefusal =
@@ -56,6 +60,20 @@ fn Fault.text_at(self, place: Str) -> Text {
       "the members of the group at place {place} need {needed}, which is more than its maximum"
     :members_take_less(room) => "the members of the group at place {place} can take only {room}, which is less than its minimum"
   }
+}
+
+// Returns each entry's share of the total, in the order that they're listed. So the entry at place
+// 1, 0 gets `shares[1].members[0].units`.
+//
+// The total is divided among the entries as `allot` would, with each group as one claimant, and
+// each group's share is then divided among its members. A group's limits are first tightened to
+// what its members need and can take, so what it can't take goes to others.
+pub fn allot_nested(total: Int, entries: [Entry], method: Method) -> List<Share>
+    fails NestedRefusal {
+  layout = lay_out(entries)
+  figures = measure(layout)
+  check_nested_request(total, layout, figures)
+  nest(divide_rows(total, layout, figures, method), layout)
 }
 
 fn Entry.members(self) -> [Entry] {
