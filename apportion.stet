@@ -3,8 +3,8 @@
 pub module
 
 part divisors, handing_out, head_start, laws, priority, refusing, rules
-part nested, nested/dividing, nested/figures, nested/layout, nested/refusing
-part proofs/bids, proofs/fairness, proofs/quotas, proofs/speed, proofs/strength
+part nested, nested/dividing, nested/figures, nested/layout, nested/refusing, nested/rules
+part proofs/bids, proofs/fairness, proofs/quotas, proofs/rows, proofs/speed, proofs/strength
 
 import ./wide
 

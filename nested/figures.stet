@@ -8,10 +8,15 @@ type Figures { weight: i128, minimum: i128, maximum: i128? }
 
 // Returns each row's figures.
 fn measure(layout: Layout) -> List<Figures> {
+  claim are_figures_of(result, layout.rows)
+
   var figures = List.filled(layout.rows.size, Figures { weight: 0, minimum: 0, maximum: 0 })
 
   // Members come after their group, so they're measured before it.
   for row in reverse 0..layout.rows.size {
+    invariant figures.size == layout.rows.size
+    invariant every done in row..figures.size { figures[done].are_of(layout.rows[done]) }
+
     sums = add_up(figures[layout.starts[row]..layout.starts[row + 1]])
     figures[row] = layout.rows[row].figures(sums)
   }
@@ -20,6 +25,10 @@ fn measure(layout: Layout) -> List<Figures> {
 }
 
 fn add_up(list: [Figures]) -> Figures {
+  claim every entries: List<Entry> {
+    if are_figures_of(list, entries) { result.are_sums_of(entries) }
+  }
+
   var sums = Figures { weight: 0, minimum: 0, maximum: 0 }
   for figures in list {
     sums.weight += figures.weight
@@ -36,6 +45,8 @@ fn add_up(list: [Figures]) -> Figures {
 
 // `sums` is what this entry's members add up to.
 fn Entry.figures(self, sums: Figures) -> Figures {
+  claim if sums.are_sums_of(members_of(self)) { result.are_of(self) }
+
   match self {
     :claimant(Claimant { weight, minimum, maximum }) => Figures { weight, minimum, maximum }
     :group(group) => Figures {

@@ -10,13 +10,27 @@ type Layout {
   // The members of row i are the rows from starts[i] up to starts[i + 1].
   starts: List<Size>,
 }
+  claim @starts.size == @rows.size + 1
+    and @starts[0] <= @rows.size
+    and @starts[@rows.size] == @rows.size
+  claim every row in 0..@rows.size { has_members_at(@rows, row, @starts[row], @starts[row + 1]) }
 
 fn lay_out(entries: [Entry]) -> Layout {
+  claim result.top() == entries
+
   var rows = List<read Entry>()
   for entry in entries { rows.push(entry) }
 
   var starts: List<Size> = [rows.size]
   while starts.size <= rows.size {
+    invariant starts.size >= 1
+      and starts.size <= rows.size + 1
+      and starts[starts.size - 1] == rows.size
+    invariant starts[0] == entries.size <= rows.size and rows[..entries.size] == entries
+    invariant every row in 0..starts.size - 1 {
+      has_members_at(rows, row, starts[row], starts[row + 1])
+    }
+
     members = rows[starts.size - 1].members()
     for member in members { rows.push(member) }
     starts.push(rows.size)

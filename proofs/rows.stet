@@ -1,0 +1,25 @@
+// Ties the rows of a layout, and the figures for them, to the request's entries.
+
+part of apportion
+
+spec fn Layout.top(self) -> [Entry] { @rows[..@starts[0]] }
+
+spec fn has_members_at(rows: [Entry], row: Int, start: Int, end: Int) -> Bool {
+  0 <= row < start <= end <= rows.size and rows[start..end] == members_of(rows[row])
+}
+
+spec fn Figures.are_of(self, entry: Entry) -> Bool {
+  @weight == weight_of(entry)
+    and @minimum == working_minimum(entry)
+    and @maximum == working_maximum(entry)
+}
+
+spec fn are_figures_of(list: [Figures], entries: [Entry]) -> Bool {
+  list.size == entries.size and every at in 0..list.size { list[at].are_of(entries[at]) }
+}
+
+spec fn Figures.are_sums_of(self, entries: [Entry]) -> Bool {
+  @weight == entries.sum(entry => weight_of(entry))
+    and @minimum == needed_by(entries)
+    and @maximum == room_in(entries)
+}
