@@ -70,6 +70,12 @@ fn Fault.text_at(self, place: Str) -> Text {
 // what its members need and can take, so what it can't take goes to others.
 pub fn allot_nested(total: Int, entries: [Entry], method: Method) -> List<Share>
     fails NestedRefusal {
+  // A request is refused just when it's malformed or its limits rule out the total. The reason
+  // that's given is true, and is the first in a fixed order.
+  claim succeeds == can_all_be_met(total, entries)
+  claim if fails reason { reason.is_true_of(total, entries) }
+  claim if fails reason { reason.comes_first(total, entries) }
+
   layout = lay_out(entries)
   figures = measure(layout)
   check_nested_request(total, layout, figures)

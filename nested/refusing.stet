@@ -6,6 +6,11 @@ part of apportion
 type Stage = own_numbers | members_sums
 
 fn check_nested_request(total: Int, layout: Layout, figures: [Figures]) fails NestedRefusal {
+  proved require are_figures_of(figures, layout.rows)
+  claim succeeds == can_all_be_met(total, layout.top())
+  claim if fails reason { reason.is_true_of(total, layout.top()) }
+  claim if fails reason { reason.comes_first(total, layout.top()) }
+
   if total < 0 { fail :negative_total }
   check_entries(:own_numbers, layout, figures)
   check_entries(:members_sums, layout, figures)
@@ -18,13 +23,41 @@ fn check_nested_request(total: Int, layout: Layout, figures: [Figures]) fails Ne
 
 // Fails with the first fault of this stage, if there is one.
 fn check_entries(stage: Stage, layout: Layout, figures: [Figures]) fails NestedRefusal {
-  holds_fault = mark_faults(stage, layout, figures)
+  proved require are_figures_of(figures, layout.rows)
+  claim succeeds == are_clear(layout.top(), stage)
+  claim if fails reason {
+    reason is :faulty_entry(place, fault)
+      and place == first_faulty(layout.top(), stage)
+      and entry_at(layout.top(), place) is some(entry)
+      and fault.is_first_of(entry, stage)
+  }
+
+  marks = mark_faults(stage, layout, figures)
 
   // Go down through the first entry of each list that holds a fault. The first faulty entry on the
   // way is the first in the request if groups come before their members, and otherwise the last is.
   var place = List<Size>(), found: Fault? = none
   var start: Size = 0, end = layout.starts[0]
-  while holds_fault[start..end].find(true) is some(index) {
+  while marks[start..end].find(true) is some(index) {
+    spec list = layout.rows[start..end]
+
+    invariant start <= end <= layout.rows.size
+    invariant first_faulty(layout.top(), stage) == place + first_faulty(list, stage)
+    invariant if place.is_empty() {
+      list == layout.top() and found is none
+    } else {
+      entry_at(layout.top(), place) is some(entry)
+        and list == members_of(entry)
+        and if found is some(fault) {
+          fault.is_first_of(entry, stage)
+        } else {
+          not are_clear(list, stage)
+        }
+    }
+
+    invariant place.is_empty() or not are_clear(layout.top(), stage)
+    decreases layout.rows.size - start
+
     place.push(index)
     row = start + index
     (start, end) = (layout.starts[row], layout.starts[row + 1])
@@ -37,17 +70,28 @@ fn check_entries(stage: Stage, layout: Layout, figures: [Figures]) fails NestedR
 
 // For each row, whether it or anything inside it has a fault of this stage.
 fn mark_faults(stage: Stage, layout: Layout, figures: [Figures]) -> List<Bool> {
-  var holds_fault = List.filled(layout.rows.size, false)
+  proved require are_figures_of(figures, layout.rows)
+  claim result.size == layout.rows.size
+  claim every row in 0..result.size { result[row] == holds_fault(layout.rows[row], stage) }
+
+  var marks = List.filled(layout.rows.size, false)
   for row in reverse 0..layout.rows.size {
+    invariant marks.size == layout.rows.size
+    invariant every done in row..marks.size { marks[done] == holds_fault(layout.rows[done], stage) }
+
     (start, end) = (layout.starts[row], layout.starts[row + 1])
-    holds_fault[row] = holds_fault[start..end].has(true)
-      or layout.rows[row].fault(stage, figures[start..end]) is not none
+    marks[row] =
+      marks[start..end].has(true) or layout.rows[row].fault(stage, figures[start..end]) is not none
   }
 
-  holds_fault
+  marks
 }
 
 fn Entry.fault(self, stage: Stage, members: [Figures]) -> Fault? {
+  proved require are_figures_of(members, members_of(self))
+  claim (result is not none) == is_faulty(self, stage)
+  claim if result is some(fault) { fault.is_first_of(self, stage) }
+
   match (stage, self) {
     (:own_numbers, :claimant(claimant)) =>
       own_fault(claimant.weight, claimant.minimum, claimant.maximum)

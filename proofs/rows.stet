@@ -23,3 +23,7 @@ spec fn Figures.are_sums_of(self, entries: [Entry]) -> Bool {
     and @minimum == needed_by(entries)
     and @maximum == room_in(entries)
 }
+
+spec fn Fault.is_first_of(self, entry: Entry, stage: Stage) -> Bool {
+  @stage() == stage and @is_true_of(entry) and @comes_first(entry)
+}
