@@ -4,7 +4,13 @@ pub module
 
 part divisors, handing_out, head_start, laws, priority, refusing, rules
 part nested, nested/dividing, nested/figures, nested/layout, nested/refusing, nested/rules
-part proofs/bids, proofs/fairness, proofs/quotas, proofs/rows, proofs/speed, proofs/strength
+part proofs/bids
+part proofs/fairness
+part proofs/lists
+part proofs/quotas
+part proofs/rows
+part proofs/speed
+part proofs/strength
 
 import ./wide
 

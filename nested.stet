@@ -76,10 +76,18 @@ pub fn allot_nested(total: Int, entries: [Entry], method: Method) -> List<Share>
   claim if fails reason { reason.is_true_of(total, entries) }
   claim if fails reason { reason.comes_first(total, entries) }
 
+  // The shares add up at every level, and every claimant and group keeps to its own limits.
+  claim if succeeds { are_met_by(total, entries, result) }
+
+  // Each list gets the one-at-a-time answer for its working limits.
+  claim if succeeds { are_divided(total, entries, result, method) }
+
   layout = lay_out(entries)
   figures = measure(layout)
   check_nested_request(total, layout, figures)
-  nest(divide_rows(total, layout, figures, method), layout)
+  shares = nest(divide_rows(total, layout, figures, method), layout)
+  proof divided_shares_are_met(total, entries, shares, method)
+  shares
 }
 
 fn Entry.members(self) -> [Entry] {

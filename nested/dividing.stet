@@ -4,18 +4,42 @@ part of apportion
 
 // Returns each row's units.
 fn divide_rows(total: Int, layout: Layout, figures: [Figures], method: Method) -> List<Int> {
-  var units = divide_list(total, figures[..layout.starts[0]], method)
+  proved require are_figures_of(figures, layout.rows) and can_all_be_met(total, layout.top())
+  claim result.size == layout.rows.size and layout.divides(result.size, result, method)
+  claim result[..layout.starts[0]] == list_shares(total, layout.top(), method)
+
+  proof list_is_met(total, layout.top(), method)
+  var units = divide_list(total, figures[..layout.starts[0]], method, proof_only(layout.top()))
   for row, entry in layout.rows {
+    invariant units.size == layout.starts[row]
+      and layout.starts[0] <= units.size
+      and layout.divides(row, units, method)
+    invariant units[..layout.starts[0]] == list_shares(total, layout.top(), method)
+    invariant every at in 0..units.size { can_take(layout.rows[at], units[at]) }
+
     if entry is :group(_) {
+      proof members_can_be_met(entry, units[row])
+      proof list_is_met(units[row], members_of(entry), method)
       members = figures[layout.starts[row]..layout.starts[row + 1]]
-      units.append(divide_list(units[row], members, method))
+      units.append(divide_list(units[row], members, method, proof_only(members_of(entry))))
     }
   }
 
   units
 }
 
-fn divide_list(total: Int, list: [Figures], method: Method) -> List<Int> {
+fn divide_list(
+  total: Int,
+  list: [Figures],
+  method: Method,
+  entries: ProofOnly<List<Entry>>,
+) -> List<Int> {
+  proved require are_figures_of(list, entries) and can_all_be_met(total, entries)
+  claim result == list_shares(total, entries, method)
+
+  proof figures_fit_claimants(total, entries)
+  proof claimants_can_be_met(total, entries)
+
   // A maximum that's too large for an Int is no limit, since no total reaches it.
   claimants = list.map(figures => Claimant {
     weight: Int(figures.weight),
@@ -23,15 +47,32 @@ fn divide_list(total: Int, list: [Figures], method: Method) -> List<Int> {
     maximum: if figures.maximum is some(room) { Int.of(room) } else { none },
   })
 
+  prove claimants == as_claimants(entries)
   allot(total, claimants, method) catch _ { panic("a share within working limits can be divided") }
 }
 
 // Gives the rows' units the shape of the request.
 fn nest(units: [Int], layout: Layout) -> List<Share> {
+  proved require units.size == layout.rows.size
+  claim units_of(result) == units[..layout.starts[0]]
+  claim every method: Method {
+    if layout.divides(units.size, units, method) {
+      every row in 0..result.size { is_divided(layout.rows[row], result[row], method) }
+    }
+  }
+
   var shares = units.map(count => Share { units: count })
 
   // Going backward, a row's members are always the last of the shares that are left.
   for row in reverse 0..layout.rows.size {
+    invariant shares.size == layout.starts[row] and shares.size <= units.size
+    invariant every at in 0..shares.size { shares[at].units == units[at] }
+    invariant every method: Method {
+      if layout.divides(units.size, units, method) {
+        every done in row..shares.size { is_divided(layout.rows[done], shares[done], method) }
+      }
+    }
+
     members = shares.split_off(layout.starts[row])
     shares[row].members = members
   }

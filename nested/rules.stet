@@ -42,6 +42,60 @@ spec fn room_in(entries: [Entry]) -> Int? {
   entries.sum(entry => working_maximum(entry) else 0)
 }
 
+// Each entry as one claimant. A maximum that no total can reach is no limit. No other figure is
+// outside an Int in a request that can be met, as `figures_fit_claimants` shows.
+spec fn as_claimants(entries: [Entry]) -> [Claimant] {
+  entries.map(entry => Claimant {
+    weight: nearest_int(weight_of(entry)),
+    minimum: nearest_int(working_minimum(entry)),
+    maximum: if working_maximum(entry) is some(room) and room < 1 << 63 {
+      nearest_int(room)
+    } else {
+      none
+    },
+  })
+}
+
+spec fn nearest_int(n: Int) -> Int { max(-(1 << 63), min(n, (1 << 63) - 1)) }
+
+spec fn list_shares(total: Int, entries: [Entry], method: Method) -> [Int] {
+  one_at_a_time(total, as_claimants(entries), method)
+}
+
+spec fn units_of(shares: [Share]) -> [Int] { shares.map(share => share.units) }
+
+// Whether the top list, and every list below it, has the one-at-a-time answer.
+spec fn are_divided(total: Int, entries: [Entry], shares: [Share], method: Method) -> Bool {
+  units_of(shares) == list_shares(total, entries, method)
+    and every at in 0..entries.size { is_divided(entries[at], shares[at], method) }
+}
+
+spec fn is_divided(entry: Entry, share: Share, method: Method) -> Bool {
+  :group(group) = entry else return share.members.size == 0
+  units_of(share.members) == list_shares(share.units, group.members, method)
+    and every at in 0..group.members.size {
+      is_divided(group.members[at], share.members[at], method)
+    }
+}
+
+// Whether the shares have the request's shape, add up at every level, and keep to each entry's own
+// limits. This makes no use of weights or working limits.
+pub spec fn are_met_by(total: Int, entries: [Entry], shares: [Share]) -> Bool {
+  shares.size == entries.size
+    and shares.sum(share => share.units) == total
+    and every at in 0..entries.size { entries[at].is_met_by(shares[at]) }
+}
+
+pub spec fn Entry.is_met_by(self, share: Share) -> Bool {
+  match self {
+    :claimant(claimant) => claimant.allows(share.units) and share.members.size == 0
+    :group(group) => group.minimum <= share.units <= (group.maximum else share.units)
+      and share.members.size == group.members.size
+      and share.members.sum(member => member.units) == share.units
+      and every at in 0..group.members.size { group.members[at].is_met_by(share.members[at]) }
+  }
+}
+
 spec fn own_minimum(entry: Entry) -> Int {
   match entry {
     :claimant(claimant) => claimant.minimum

@@ -27,3 +27,12 @@ spec fn Figures.are_sums_of(self, entries: [Entry]) -> Bool {
 spec fn Fault.is_first_of(self, entry: Entry, stage: Stage) -> Bool {
   @stage() == stage and @is_true_of(entry) and @comes_first(entry)
 }
+
+// Whether the members of each of the first `count` rows have the one-at-a-time answer.
+spec fn Layout.divides(self, count: Int, units: [Int], method: Method) -> Bool {
+  0 <= count <= @rows.size and count <= units.size and every row in 0..count {
+    @starts[row + 1] <= units.size
+      and units[@starts[row]..@starts[row + 1]]
+        == list_shares(units[row], members_of(@rows[row]), method)
+  }
+}

@@ -1,0 +1,93 @@
+// Shows that a share within a group's working limits can always be divided among its members.
+
+part of apportion
+
+spec fn is_sound(entry: Entry) -> Bool {
+  not holds_fault(entry, :own_numbers) and not holds_fault(entry, :members_sums)
+}
+
+spec fn can_take(entry: Entry, units: Int) -> Bool {
+  is_sound(entry)
+    and 0 <= units < 1 << 63
+    and working_minimum(entry) <= units <= (working_maximum(entry) else units)
+}
+
+proof fn sound_figures_are_well_formed(entry: Entry) {
+  require is_sound(entry)
+  claim 0 <= weight_of(entry) < 1 << 63 and 0 <= working_minimum(entry)
+  claim if working_maximum(entry) is some(room) { working_minimum(entry) <= room }
+
+  :group(group) = entry else return
+  prove every member in group.members {
+    0 <= weight_of(member)
+      and 0 <= working_minimum(member) <= (working_maximum(member) else working_minimum(member))
+  } by {
+    sound_figures_are_well_formed(member)
+  }
+}
+
+// The figures of a list that can meet a total lose nothing by being put in Claimants.
+proof fn figures_fit_claimants(total: Int, entries: [Entry]) {
+  require can_all_be_met(total, entries), total < 1 << 63
+  claim every entry in entries {
+    0 <= weight_of(entry) < 1 << 63
+      and 0 <= working_minimum(entry) <= total
+      and working_minimum(entry) <= (working_maximum(entry) else total)
+  }
+
+  prove every entry in entries {
+    0 <= weight_of(entry) < 1 << 63
+      and 0 <= working_minimum(entry) <= (working_maximum(entry) else working_minimum(entry))
+  } by {
+    sound_figures_are_well_formed(entry)
+  }
+}
+
+proof fn claimants_can_be_met(total: Int, entries: [Entry]) {
+  require can_all_be_met(total, entries), total < 1 << 63
+  claim can_be_met(total, as_claimants(entries))
+
+  figures_fit_claimants(total, entries)
+}
+
+proof fn list_is_met(total: Int, entries: [Entry], method: Method) {
+  require can_all_be_met(total, entries), total < 1 << 63
+
+  spec units = list_shares(total, entries, method)
+  claim units.sum() == total and every at in 0..entries.size { can_take(entries[at], units[at]) }
+
+  figures_fit_claimants(total, entries)
+  claimants_can_be_met(total, entries)
+  one_at_a_time_is_fair(total, as_claimants(entries), method)
+  no_share_exceeds_the_sum(as_claimants(entries), units)
+}
+
+proof fn members_can_be_met(entry: Entry, units: Int) {
+  require can_take(entry, units), entry is :group(_)
+  claim can_all_be_met(units, members_of(entry))
+}
+
+// Shares that follow the rule in each list add up, and keep to every entry's own limits.
+proof fn divided_share_is_met(entry: Entry, share: Share, method: Method) {
+  require can_take(entry, share.units), is_divided(entry, share, method)
+  claim entry.is_met_by(share)
+
+  :group(group) = entry else return
+  members_can_be_met(entry, share.units)
+  list_is_met(share.units, group.members, method)
+  prove every at in 0..group.members.size { group.members[at].is_met_by(share.members[at]) } by {
+    divided_share_is_met(group.members[at], share.members[at], method)
+  }
+}
+
+proof fn divided_shares_are_met(total: Int, entries: [Entry], shares: [Share], method: Method) {
+  require can_all_be_met(total, entries),
+    total < 1 << 63,
+    are_divided(total, entries, shares, method)
+  claim are_met_by(total, entries, shares)
+
+  list_is_met(total, entries, method)
+  prove every at in 0..entries.size { entries[at].is_met_by(shares[at]) } by {
+    divided_share_is_met(entries[at], shares[at], method)
+  }
+}
