@@ -4,13 +4,8 @@ pub module
 
 part divisors, handing_out, head_start, laws, priority, refusing, rules
 part nested, nested/dividing, nested/figures, nested/layout, nested/refusing, nested/rules
-part proofs/bids
-part proofs/fairness
-part proofs/lists
-part proofs/quotas
-part proofs/rows
-part proofs/speed
-part proofs/strength
+part proofs/bids, proofs/fairness, proofs/quotas, proofs/speed, proofs/strength
+part proofs/lists, proofs/rows, proofs/sizes
 
 import ./wide
 

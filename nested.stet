@@ -36,7 +36,7 @@ pub type Fault =
   // Holds the sum of the members' working minimums, which is above the group's own maximum.
   | members_need_more(i128)
   // Holds the sum of the members' working maximums, which is below the group's own minimum.
-  | members_take_less(Int)
+  | members_take_less(i128)
 
 NestedRefusal is Shown {
   fn text(self) -> Text {
@@ -81,6 +81,10 @@ pub fn allot_nested(total: Int, entries: [Entry], method: Method) -> List<Share>
 
   // Each list gets the one-at-a-time answer for its working limits.
   claim if succeeds { are_divided(total, entries, result, method) }
+
+  // No request makes it overflow, crash, run out of stack or run forever.
+  claim never panics
+  claim terminates
 
   layout = lay_out(entries)
   figures = measure(layout)

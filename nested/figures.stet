@@ -17,6 +17,10 @@ fn measure(layout: Layout) -> List<Figures> {
     invariant figures.size == layout.rows.size
     invariant every done in row..figures.size { figures[done].are_of(layout.rows[done]) }
 
+    proof figures_can_add_up(
+      figures[layout.starts[row]..layout.starts[row + 1]],
+      members_of(layout.rows[row]),
+    )
     sums = add_up(figures[layout.starts[row]..layout.starts[row + 1]])
     figures[row] = layout.rows[row].figures(sums)
   }
@@ -25,12 +29,15 @@ fn measure(layout: Layout) -> List<Figures> {
 }
 
 fn add_up(list: [Figures]) -> Figures {
+  proved require can_add_up(list)
   claim every entries: List<Entry> {
     if are_figures_of(list, entries) { result.are_sums_of(entries) }
   }
 
   var sums = Figures { weight: 0, minimum: 0, maximum: 0 }
-  for figures in list {
+  for at, figures in list {
+    invariant sums.magnitude() <= list[..at].sum(seen => seen.magnitude())
+
     sums.weight += figures.weight
     sums.minimum += figures.minimum
     sums.maximum = if sums.maximum is some(room) and figures.maximum is some(more) {

@@ -14,6 +14,8 @@ type Layout {
     and @starts[0] <= @rows.size
     and @starts[@rows.size] == @rows.size
   claim every row in 0..@rows.size { has_members_at(@rows, row, @starts[row], @starts[row + 1]) }
+  claim count_in(@rows[..@starts[0]]) == @rows.size and @rows.size <= 1 << 48
+  claim every row in @rows { entry_count(row) <= @rows.size }
 
 fn lay_out(entries: [Entry]) -> Layout {
   claim result.top() == entries
@@ -30,6 +32,11 @@ fn lay_out(entries: [Entry]) -> Layout {
     invariant every row in 0..starts.size - 1 {
       has_members_at(rows, row, starts[row], starts[row + 1])
     }
+
+    // Each pass takes care of one of the request's entries.
+    invariant starts.size - 1 + count_in(rows[starts.size - 1..]) == count_in(entries)
+    invariant every row in rows { entry_count(row) <= count_in(entries) }
+    decreases count_in(entries) - starts.size
 
     members = rows[starts.size - 1].members()
     for member in members { rows.push(member) }

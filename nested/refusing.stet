@@ -15,6 +15,11 @@ fn check_nested_request(total: Int, layout: Layout, figures: [Figures]) fails Ne
   check_entries(:own_numbers, layout, figures)
   check_entries(:members_sums, layout, figures)
 
+  proof figures_can_add_up(figures[..layout.starts[0]], layout.top())
+  prove every entry in layout.top() { (working_maximum(entry) else 0) >= 0 } by {
+    sound_figures_are_well_formed(entry)
+  }
+
   sums = add_up(figures[..layout.starts[0]])
   if total < sums.minimum { fail :total_below_minimums(sums.minimum) }
   if total > 0 and layout.starts[0] == 0 { fail :no_claimants }
@@ -88,10 +93,11 @@ fn mark_faults(stage: Stage, layout: Layout, figures: [Figures]) -> List<Bool> {
 }
 
 fn Entry.fault(self, stage: Stage, members: [Figures]) -> Fault? {
-  proved require are_figures_of(members, members_of(self))
+  proved require are_figures_of(members, members_of(self)) and entry_count(self) <= 1 << 48
   claim (result is not none) == is_faulty(self, stage)
   claim if result is some(fault) { fault.is_first_of(self, stage) }
 
+  proof figures_can_add_up(members, members_of(self))
   match (stage, self) {
     (:own_numbers, :claimant(claimant)) =>
       own_fault(claimant.weight, claimant.minimum, claimant.maximum)
@@ -114,6 +120,6 @@ fn own_fault(weight: Int, minimum: Int, maximum: Int?) -> Fault? {
 fn Group.fault_in_sums(self, sums: Figures) -> Fault? {
   if @weight == :pooled and sums.weight > Int.max_value() { return :pooled_weight_too_large }
   if @maximum is some(most) and sums.minimum > most { return :members_need_more(sums.minimum) }
-  if sums.maximum is some(room) and room < @minimum { return :members_take_less(Int(room)) }
+  if sums.maximum is some(room) and room < @minimum { return :members_take_less(room) }
   none
 }

@@ -68,7 +68,7 @@ fn check_groups(entries: [Entry], above: [Size]) fails NestedRefusal {
     }
 
     if room_in(group.members) is some(room) and room < group.minimum {
-      fail :faulty_entry(place, :members_take_less(Int(room)))
+      fail :faulty_entry(place, :members_take_less(room))
     }
   }
 }
