@@ -91,3 +91,37 @@ proof fn divided_shares_are_met(total: Int, entries: [Entry], shares: [Share], m
     divided_share_is_met(entries[at], shares[at], method)
   }
 }
+
+proof fn divided_share_only_grows(entry: Entry, share: Share, later: Share, method: Method) {
+  require is_divided(entry, share, method),
+    is_divided(entry, later, method),
+    share.units <= later.units
+  claim share.is_at_most(later)
+
+  :group(group) = entry else return
+  one_at_a_time_only_adds(share.units, later.units, as_claimants(group.members), method)
+  prove every at in 0..group.members.size { share.members[at].is_at_most(later.members[at]) } by {
+    divided_share_only_grows(group.members[at], share.members[at], later.members[at], method)
+  }
+}
+
+// Working limits rule out no share that keeps to every entry's own limits.
+proof fn met_share_is_allowed(entry: Entry, share: Share) {
+  require entry.is_well_formed(), entry.is_met_by(share)
+  claim can_take(entry, share.units)
+
+  :group(group) = entry else return
+  prove every at in 0..group.members.size {
+    can_take(group.members[at], share.members[at].units)
+  } by {
+    met_share_is_allowed(group.members[at], share.members[at])
+  }
+
+  allowed_shares_can_be_met(share.units, group.members, share.members)
+}
+
+proof fn allowed_shares_can_be_met(total: Int, entries: [Entry], shares: [Share]) {
+  require shares.size == entries.size, shares.sum(share => share.units) == total
+  require every at in 0..entries.size { can_take(entries[at], shares[at].units) }
+  claim can_all_be_met(total, entries)
+}

@@ -1,0 +1,86 @@
+// What must never happen to a group, its members or a caller, stated without working limits.
+
+part of apportion
+
+// As `fits_in_code` is for one list. Every request that a program can make fits.
+spec fn entries_fit_in_code(total: Int, entries: [Entry]) -> Bool {
+  Int.min_value() <= total <= Int.max_value() and entries.size <= 1 << 48
+}
+
+// Whether this share, and every one inside it, is at most its counterpart in `other`.
+pub spec fn Share.is_at_most(self, other: Share) -> Bool {
+  @units <= other.units
+    and @members.size == other.members.size
+    and every at in 0..@members.size { @members[at].is_at_most(other.members[at]) }
+}
+
+// Raising the total never shrinks the share of any claimant or group.
+pub proof fn no_nested_share_shrinks(total: Int, larger: Int, entries: [Entry], method: Method) {
+  require entries_fit_in_code(total, entries), entries_fit_in_code(larger, entries)
+  require total <= larger
+  claim if allot_nested(total, entries, method) returns shares {
+    if allot_nested(larger, entries, method) returns later {
+      every at in 0..entries.size { shares[at].is_at_most(later[at]) }
+    }
+  }
+
+  if allot_nested(total, entries, method) returns shares {
+    if allot_nested(larger, entries, method) returns later {
+      one_at_a_time_only_adds(total, larger, as_claimants(entries), method)
+      prove every at in 0..entries.size { shares[at].is_at_most(later[at]) } by {
+        divided_share_only_grows(entries[at], shares[at], later[at], method)
+      }
+    }
+  }
+}
+
+// Whether neither this entry nor any inside it has a negative number, or weighs more than an Int.
+pub spec fn Entry.is_well_formed(self) -> Bool {
+  0 <= weight_of(self) < 1 << 63
+    and own_minimum(self) >= 0
+    and if self is :group(group) {
+      every member in group.members { member.is_well_formed() }
+    } else {
+      true
+    }
+}
+
+// If any shares at all would meet a well-formed request, it isn't refused.
+pub proof fn no_needless_nested_refusal(
+  total: Int,
+  entries: [Entry],
+  method: Method,
+  shares: [Share],
+) {
+  require entries_fit_in_code(total, entries)
+  require every entry in entries { entry.is_well_formed() }
+  require are_met_by(total, entries, shares)
+  claim allot_nested(total, entries, method) succeeds
+
+  prove every at in 0..entries.size { can_take(entries[at], shares[at].units) } by {
+    met_share_is_allowed(entries[at], shares[at])
+  }
+
+  allowed_shares_can_be_met(total, entries, shares)
+}
+
+// A request with no groups is met just when `allot` would meet it, and gets the same shares.
+pub proof fn no_groups_change_nothing(
+  total: Int,
+  claimants: [Claimant],
+  entries: [Entry],
+  method: Method,
+) {
+  require fits_in_code(total, claimants), entries.size == claimants.size
+  require every at in 0..entries.size { entries[at] == :claimant(claimants[at]) }
+  claim (allot_nested(total, entries, method) succeeds)
+    == (allot(total, claimants, method) succeeds)
+  claim if allot_nested(total, entries, method) returns shares {
+    if allot(total, claimants, method) returns units {
+      every at in 0..entries.size { shares[at].units == units[at] }
+    }
+  }
+
+  prove as_claimants(entries) == claimants
+  prove can_all_be_met(total, entries) == can_be_met(total, claimants)
+}
