@@ -38,6 +38,11 @@ fn add_up(list: [Figures]) -> Figures {
   for at, figures in list {
     invariant sums.magnitude() <= list[..at].sum(seen => seen.magnitude())
 
+    // Without this the proof only just passes here, and fails in an importer.
+    invariant every entries: List<Entry> {
+      if are_figures_of(list, entries) { sums.are_sums_of(entries[..at]) }
+    }
+
     sums.weight += figures.weight
     sums.minimum += figures.minimum
     sums.maximum = if sums.maximum is some(room) and figures.maximum is some(more) {

@@ -25,21 +25,18 @@ fn lay_out(entries: [Entry]) -> Layout {
 
   var starts: List<Size> = [rows.size]
   while starts.size <= rows.size {
-    invariant starts.size >= 1
-      and starts.size <= rows.size + 1
-      and starts[starts.size - 1] == rows.size
-    invariant starts[0] == entries.size <= rows.size and rows[..entries.size] == entries
-    invariant every row in 0..starts.size - 1 {
-      has_members_at(rows, row, starts[row], starts[row + 1])
-    }
-
-    // Each pass takes care of one of the request's entries.
-    invariant starts.size - 1 + count_in(rows[starts.size - 1..]) == count_in(entries)
-    invariant every row in rows { entry_count(row) <= count_in(entries) }
+    invariant is_partly_laid_out(entries, rows, starts)
     decreases count_in(entries) - starts.size
 
+    proof next_row_is_laid_out(entries, rows, starts)
+    spec before = rows
     members = rows[starts.size - 1].members()
-    for member in members { rows.push(member) }
+    for at, member in members {
+      invariant rows == before + members[..at]
+
+      rows.push(member)
+    }
+
     starts.push(rows.size)
   }
 

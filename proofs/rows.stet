@@ -8,6 +8,38 @@ spec fn has_members_at(rows: [Entry], row: Int, start: Int, end: Int) -> Bool {
   0 <= row < start <= end <= rows.size and rows[start..end] == members_of(rows[row])
 }
 
+// Whether the first `starts.size - 1` rows have had their members added. Each entry is either one
+// of those, or is in or inside a later row.
+spec fn is_partly_laid_out(entries: [Entry], rows: [Entry], starts: [Int]) -> Bool {
+  opaque
+
+  done = starts.size - 1
+  0 <= done <= rows.size
+    and starts[0] == entries.size
+    and starts[done] == rows.size
+    and entries.is_prefix_of(rows)
+    and (every row in 0..done { has_members_at(rows, row, starts[row], starts[row + 1]) })
+    and done + count_in(rows[done..]) == count_in(entries)
+    and every row in rows { entry_count(row) <= count_in(entries) }
+}
+
+proof fn next_row_is_laid_out(entries: [Entry], rows: [Entry], starts: [Int]) {
+  require is_partly_laid_out(entries, rows, starts), 1 <= starts.size <= rows.size
+
+  spec longer = rows + members_of(rows[starts.size - 1])
+  claim is_partly_laid_out(entries, longer, starts + [longer.size])
+  claim starts.size <= count_in(entries)
+
+  done = starts.size - 1
+  members = members_of(rows[done])
+  prove entry_count(rows[done]) == 1 + count_in(members)
+  prove count_in(rows[done..]) == entry_count(rows[done]) + count_in(rows[done + 1..])
+  prove longer[done + 1..] == rows[done + 1..] + members
+  prove every member in members { entry_count(member) <= count_in(members) }
+  prove every row in 0..done { has_members_at(longer, row, starts[row], starts[row + 1]) }
+  prove has_members_at(longer, done, rows.size, longer.size)
+}
+
 spec fn Figures.are_of(self, entry: Entry) -> Bool {
   @weight == weight_of(entry)
     and @minimum == working_minimum(entry)

@@ -20,5 +20,7 @@ stet prove
 test "$(stet run)" = "[40, 15, 45]"
 
 # Claims that rest on each of the package's promises.
-sed 's|^import apportion|import local/apportion|' "$package/tests/relying/main.stet" > src/main.stet
-stet prove
+for program in relying relying_nested; do
+  sed 's|^import apportion|import local/apportion|' "$package/tests/$program/main.stet" > src/main.stet
+  stet prove
+done
