@@ -118,3 +118,15 @@ test "the largest total goes down a chain of 10,000 pools" {
 
   expect level.is_empty()
 }
+
+// These are the README's examples of rules that hold only within one list.
+test "claimants in different lists aren't compared" {
+  // A heavier claimant gets less than a lighter one, though 1 and 9 would be in exact proportion.
+  expect answer(10, [group(9, [one(1)]), group(1, [one(9)])], each(Method.all)) == "9 [9], 1 [1]"
+
+  // A weight of 0 gets units while a claimant with weight has room.
+  expect answer(4, [group(1, [one(0)]), one(1)], each(Method.all)) == "2 [2], 2"
+
+  // One claimant gets a second unit while another has none.
+  expect answer(3, [one(9), pool([one(1), one(1)])], :adams) == "2, 1 [1, 0]"
+}

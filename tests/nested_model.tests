@@ -183,3 +183,42 @@ test "a request with no groups gets allot's shares" (
 
   expect apportion.allot_nested(total, entries, method) == shares.map(units => Share { units })
 }
+
+// Returns the place of some claimant, unless the way down ends in an empty list.
+fn add_weight_somewhere(edit rng: random.Rng, edit entries: [Entry]) -> List<Int>? {
+  if entries.is_empty() { return none }
+  at = rng.below(entries.size)
+  match edit entries[at] {
+    :claimant(claimant) => {
+      claimant.weight = try claimant.weight.checked_add(1 + rng.below(5))
+      [at]
+    }
+    :group(group) => [at] + try add_weight_somewhere(edit rng, edit group.members)
+  }
+}
+
+fn units_at(shares: [Share], place: [Int]) -> Int {
+  share = shares[place[0]]
+  if place.size == 1 { share.units } else { units_at(share.members, place[1..]) }
+}
+
+test "gaining weight never shrinks a claimant's own share, however it's nested" {
+  method = each(Method.all)
+  var rng = random.new(Int(method)), gains = 0
+  for _ in 0..3000 {
+    total = rng.below(40)
+    var entries = draw_entries(edit rng, 4)
+    before = apportion.allot_nested(total, entries, method) catch _ { continue }
+    place = add_weight_somewhere(edit rng, edit entries) else continue
+    after = apportion.allot_nested(total, entries, method) catch :faulty_entry(
+      _, :pooled_weight_too_large,
+    ) {
+      continue
+    }
+
+    expect units_at(after, place) >= units_at(before, place)
+    if units_at(after, place) > units_at(before, place) { gains += 1 }
+  }
+
+  expect gains >= 100
+}
