@@ -2,7 +2,8 @@
 
 ## Open questions
 None. The owner has decided the two that were open:
-- **First units.** Of two first units that divide by 0, the heavier wins, and only equal weights tie.
+- **First units.** Of two first units that divide by 0, the heavier wins, and only equal weights
+  tie.
 - **Weights of 0.** Units that only weights of 0 have room for go in list order.
 
 ## Rules that must always hold

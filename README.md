@@ -1,7 +1,8 @@
 # apportion
 
 A Stet package that divides a whole number of units, such as seats or machines, among weighted
-claimants by a divisor method. Any claimant may have a minimum and a maximum.
+claimants by a divisor method. Any claimant may have a minimum and a maximum, and claimants may be
+in groups, such as alliances or departments.
 
 Add it to your project with `stet add PATH/TO/THIS/FOLDER local/apportion`, and then:
 
@@ -60,9 +61,90 @@ A request that can't be met fails with a `Refusal`, which you can print or match
 | `:total_above_maximums(sum)` | Everyone has a maximum, and they add up to less than the total. |
 | `:no_claimants` | There are units, and nobody to give them to. |
 
+## Groups
+
+`allot_nested(total, entries, method)` divides among groups, and then within them. An entry is a
+claimant or a group, and a group's members are entries too, to any depth.
+
+```stet
+import local/apportion { Claimant, Entry, Group }
+
+fn claimant(weight: Int, maximum: Int? = none) -> Entry { :claimant(Claimant { weight, maximum }) }
+
+fn main() {
+  // An alliance pools its parties' votes. Standing alone, they'd win 2, 1 and 0 seats.
+  alliance = Group { weight: :pooled, members: [claimant(2400), claimant(1500), claimant(900)] }
+  seats = apportion.allot_nested(8, [claimant(5200), :group(alliance)], :dhondt)
+  Console.print("{seats[1].units} {seats[1].members.map(party => party.units)}")  // 4 [2, 1, 1]
+
+  // A department has its own weight. This one's teams can take only 30, so the other gets the rest.
+  small_teams: List<Entry> = [claimant(1, maximum: 10), claimant(1, maximum: 20)]
+  departments: List<Entry> = [
+    :group(Group { weight: :own(3), members: small_teams }),
+    :group(Group { weight: :own(1), members: [claimant(2), claimant(1)], maximum: 80 }),
+  ]
+
+  machines = apportion.allot_nested(100, departments, :sainte_lague) catch refusal {
+    Console.print("refused: {refusal}")
+    return
+  }
+
+  // 30 [10, 20], and then 70 [47, 23]
+  for share in machines { Console.print("{share.units} {share.members.map(team => team.units)}") }
+}
+```
+
+The answer has the request's shape. An entry's *place* is its index, from 0, in each list from the
+top down, and the entry at place 1, 0 gets `shares[1].members[0].units`.
+
+The total is divided among the top entries as `allot` would, with each group as one claimant. Each
+group's share is then divided among its members in the same way.
+
+- **A group's weight** is `:own(weight)`, or `:pooled` for the sum of its members' weights.
+- **Its working minimum** is the larger of its own minimum and the sum of its members' working
+  minimums. A claimant's working limits are its own.
+- **Its working maximum** is the smaller of its own maximum and the sum of its members' working
+  maximums, and that sum is no limit if any member has none. Dividing uses the working limits, so
+  what a group can't take goes to others, and an empty group takes nothing.
+- **The time** is about `allot`'s for as many entries. A million entries and the largest total took
+  1 to 3 seconds and 140 to 210 MB, in one list, in pairs or in a chain a million deep.
+- **Any depth** is safe here, but `==` on entries or shares recurses, and can run out of stack.
+
+A request that can't be met fails with a `NestedRefusal`, which you can print or match. It's the
+first of these that applies:
+
+1. `:negative_total`.
+2. `:faulty_entry(place, fault)` for the first entry, taking a group before its members, with a
+   `:negative_weight`, a `:negative_minimum` or a `:maximum_below_minimum`, in that order.
+3. `:faulty_entry(place, fault)` for the first group, taking members before their group, with one of
+   these, in this order:
+   - `:pooled_weight_too_large`: its pooled weight is above 2^63 - 1.
+   - `:members_need_more(sum)`: its members' working minimums add up to more than its own maximum.
+   - `:members_take_less(sum)`: their working maximums add up to less than its own minimum.
+4. `:total_below_minimums(sum)`, `:no_claimants` or `:total_above_maximums(sum)`, as for `allot`,
+   using the top entries' working limits.
+
+### What holds only within one list
+
+These compare the entries of one list, by their weights and working limits, for the share that the
+list was given. They don't compare claimants in different lists.
+
+- **The one-at-a-time answer, and ties going to whoever is listed first.** That's why an alliance
+  can win a seat that its parties wouldn't.
+- **Nobody gets less than a lighter claimant, and exact proportions are kept.** Of 10 units, a
+  claimant of weight 1 who is alone in a group of weight 9 gets 9. One of weight 9 who is alone in a
+  group of weight 1 gets 1.
+- **A weight of 0 comes last.** It takes what its group's other members have no room for, even while
+  a claimant with weight in another list has room.
+- **First units come before second ones.** Under Adams, 3 seats for a party of 9 and an alliance of
+  1 and 1 give the party two, and one of the allies none.
+
+The rest hold throughout: shares add up and keep to their limits, no refusal is needless, and
+neither a larger total nor gaining weight shrinks a claimant's share.
+
 ## What's proved
 
-These hold for every request and every method. The claims are on `allot`, in laws.stet and in
+These hold for every request to `allot` and every method. The claims are on `allot`, in laws.stet and in
 divisors.stet, and rules.stet defines their terms.
 
 - The shares add up to the total, and each is within its claimant's limits.
@@ -87,11 +169,26 @@ divisors.stet, and rules.stet defines their terms.
   left is handed out among n claimants in at most 2n rounds. These are invariants of the loops in
   head_start.stet and handing_out.stet. What a pass or a round costs is only tested.
 
+These hold for every request to `allot_nested`, at any depth. The claims are on that function and in
+nested/laws.stet, and nested/rules.stet defines their terms.
+
+- The top shares add up to the total, each group's share is the sum of its members', and every
+  claimant and group is within its own limits.
+- Each list gets exactly the one-at-a-time answer for its entries' weights and working limits.
+- Raising the total never shrinks the share of any claimant or group, if nothing else changes.
+- A request is refused only if it has a negative number or too large a pooled weight, or no shares
+  could meet it. The reason is true, with its place and its sum, and is the first in the order
+  above.
+- A request with no groups is met just when `allot` meets it, and gets the same shares.
+- `allot_nested` always ends, and never overflows, panics or runs out of stack, as long as memory
+  lasts.
+
 The proofs assume the claims of Stet's standard library, such as its heap's. None of these rules is
 left to a check at run time.
 
-Your own program can rely on them. It can call `allot` under `must not panic`, and use `allot`'s
-claims and the laws in its own proofs, as tests/relying/main.stet does.
+Your own program can rely on them. It can call either function under `must not panic`, and use their
+claims and the laws in its own proofs, as tests/relying/main.stet and tests/relying_nested/main.stet
+do.
 
 ## What's only tested
 
@@ -100,6 +197,9 @@ claims and the laws in its own proofs, as tests/relying/main.stet does.
 - That the time grows as n log n, and not as n². test/large.stet divides huge totals among 200,000
   random, equal or weightless claimants, against a limit on CPU time. The figures for a million
   were measured by hand.
+- That nesting doesn't add to the time. test/large_nested.stet does the same for 200,000 entries in
+  five shapes, from one list to a chain.
+- That gaining weight never shrinks the share of a claimant who is inside a group.
 - The wording of the messages.
 - That the proofs also go through in a program that imports the package, where Stet searches for
-  them again. test/importer.sh tries two such programs.
+  them again. test/importer.sh tries four such programs.
