@@ -14,7 +14,6 @@ fn divide_rows(total: Int, layout: Layout, figures: [Figures], method: Method) -
     invariant units.size == layout.starts[row]
       and layout.starts[0] <= units.size
       and layout.divides(row, units, method)
-    invariant units[..layout.starts[0]] == list_shares(total, layout.top(), method)
     invariant every at in 0..units.size { can_take(layout.rows[at], units[at]) }
 
     if entry is :group(_) {
@@ -47,7 +46,6 @@ fn divide_list(
     maximum: if figures.maximum is some(room) { Int.of(room) } else { none },
   })
 
-  prove claimants == as_claimants(entries)
   allot(total, claimants, method) catch _ { panic("a share within working limits can be divided") }
 }
 

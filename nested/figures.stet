@@ -14,7 +14,6 @@ fn measure(layout: Layout) -> List<Figures> {
 
   // Members come after their group, so they're measured before it.
   for row in reverse 0..layout.rows.size {
-    invariant figures.size == layout.rows.size
     invariant every done in row..figures.size { figures[done].are_of(layout.rows[done]) }
 
     proof figures_can_add_up(

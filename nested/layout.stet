@@ -29,14 +29,8 @@ fn lay_out(entries: [Entry]) -> Layout {
     decreases count_in(entries) - starts.size
 
     proof next_row_is_laid_out(entries, rows, starts)
-    spec before = rows
     members = rows[starts.size - 1].members()
-    for at, member in members {
-      invariant rows == before + members[..at]
-
-      rows.push(member)
-    }
-
+    for member in members { rows.push(member) }
     starts.push(rows.size)
   }
 

@@ -57,7 +57,6 @@ proof fn list_is_met(total: Int, entries: [Entry], method: Method) {
   claim units.sum() == total and every at in 0..entries.size { can_take(entries[at], units[at]) }
 
   figures_fit_claimants(total, entries)
-  claimants_can_be_met(total, entries)
   one_at_a_time_is_fair(total, as_claimants(entries), method)
   no_share_exceeds_the_sum(as_claimants(entries), units)
 }
@@ -73,6 +72,8 @@ proof fn divided_share_is_met(entry: Entry, share: Share, method: Method) {
   claim entry.is_met_by(share)
 
   :group(group) = entry else return
+
+  // This is what working limits are for: the next division can't be refused.
   members_can_be_met(entry, share.units)
   list_is_met(share.units, group.members, method)
   prove every at in 0..group.members.size { group.members[at].is_met_by(share.members[at]) } by {
@@ -116,8 +117,6 @@ proof fn met_share_is_allowed(entry: Entry, share: Share) {
   } by {
     met_share_is_allowed(group.members[at], share.members[at])
   }
-
-  allowed_shares_can_be_met(share.units, group.members, share.members)
 }
 
 proof fn allowed_shares_can_be_met(total: Int, entries: [Entry], shares: [Share]) {

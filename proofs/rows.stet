@@ -33,11 +33,7 @@ proof fn next_row_is_laid_out(entries: [Entry], rows: [Entry], starts: [Int]) {
   done = starts.size - 1
   members = members_of(rows[done])
   prove entry_count(rows[done]) == 1 + count_in(members)
-  prove count_in(rows[done..]) == entry_count(rows[done]) + count_in(rows[done + 1..])
   prove longer[done + 1..] == rows[done + 1..] + members
-  prove every member in members { entry_count(member) <= count_in(members) }
-  prove every row in 0..done { has_members_at(longer, row, starts[row], starts[row + 1]) }
-  prove has_members_at(longer, done, rows.size, longer.size)
 }
 
 spec fn Figures.are_of(self, entry: Entry) -> Bool {
