@@ -202,4 +202,5 @@ do.
 - That gaining weight never shrinks the share of a claimant who is inside a group.
 - The wording of the messages.
 - That the proofs also go through in a program that imports the package, where Stet searches for
-  them again. test/importer.sh tries four such programs.
+  them again. test/importer.sh tries two such programs for `allot`. slow/importer_nested.sh tries
+  two for `allot_nested`, and has to be run by hand.
