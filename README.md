@@ -106,8 +106,8 @@ group's share is then divided among its members in the same way.
 - **Its working maximum** is the smaller of its own maximum and the sum of its members' working
   maximums, and that sum is no limit if any member has none. Dividing uses the working limits, so
   what a group can't take goes to others, and an empty group takes nothing.
-- **The time** is about `allot`'s for as many entries. A million entries and the largest total took
-  1 to 3 seconds and 140 to 210 MB, in one list, in pairs or in a chain a million deep.
+- **The time** is at most about what `allot` takes for as many claimants and a large total. A million
+  entries took up to 3 seconds and 210 MB, in one list, in pairs or in a chain a million deep.
 - **Any depth** is safe here, but `==` on entries or shares recurses, and can run out of stack.
 
 A request that can't be met fails with a `NestedRefusal`, which you can print or match. It's the
@@ -197,8 +197,8 @@ do.
 - That the time grows as n log n, and not as n². test/large.stet divides huge totals among 200,000
   random, equal or weightless claimants, against a limit on CPU time. The figures for a million
   were measured by hand.
-- That nesting doesn't add to the time. test/large_nested.stet does the same for 200,000 entries in
-  five shapes, from one list to a chain.
+- That the time doesn't grow with the depth of nesting. test/large_nested.stet holds 200,000 entries
+  to the same limit, in five shapes from one list to a chain.
 - That gaining weight never shrinks the share of a claimant who is inside a group.
 - The wording of the messages.
 - That the proofs also go through in a program that imports the package, where Stet searches for
