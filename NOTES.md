@@ -1,7 +1,15 @@
 # Notes
 
 ## Open questions
-None. The owner has decided the two that were open:
+- **Does an entry under the threshold keep its minimum?** The ticket says that it wins no units, and
+  rules 2 and 13 say that nobody gets less than their minimum. For now those rules win: it gets
+  exactly its minimum, or for a group its working minimum. The other choices are to give it 0, or to
+  refuse the request.
+- **What if those who reach the threshold can't take the total?** Their maximums may be too low, or
+  nobody may reach it. For now the request is refused, with a reason that names the threshold. The
+  other choice is to give the spare units to those under it.
+
+The owner has decided two earlier questions:
 - **First units.** Of two first units that divide by 0, the heavier wins, and only equal weights
   tie.
 - **Weights of 0.** Units that only weights of 0 have room for go in list order.
@@ -46,6 +54,21 @@ With groups, nested to any depth:
 18. A request with no groups gets the shares that `allot` gives.
 19. The time doesn't grow with the total, and stays near `allot`'s for as many entries, however
     they're nested.
+
+With a threshold, with or without groups, 5 and 9 hold among the top entries that reach it, for the
+units that the others' minimums leave. In 3 and 15, shares only meet a request if they keep to 21.
+
+20. A top entry is under the threshold just if its weight is less than that fraction of the sum of
+    all the top entries' weights. That's judged once, and rounding and overflow never decide it. A
+    group is judged by its own or pooled weight, and its members aren't judged.
+21. An entry under the threshold keeps its place in the answer, and wins no units: it gets just its
+    working minimum, by every method.
+22. A threshold of 0 gives the same shares as no threshold.
+23. A threshold is malformed if its denominator is below 1, or its numerator is below 0 or above its
+    denominator. That's reported after a negative total, and before the rest of 10's or 16's
+    reasons, which also cover entries under the threshold. Last of all is a total that only the
+    threshold leaves no room for.
+24. A threshold adds little to the time.
 
 ## Other rules
 - A minimum counts toward a share. A claimant who starts with 3 units bids for a fourth.
