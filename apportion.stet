@@ -3,7 +3,7 @@
 pub module
 
 part divisors, handing_out, head_start, laws, priority, refusing, rules
-part nested
+part nested, threshold
 part nested/dividing
 part nested/figures
 part nested/laws

@@ -1,0 +1,114 @@
+const most = Int.max_value()
+const five_percent = Threshold { numerator: 5, denominator: 100 }
+
+fn fraction(numerator: Int, denominator: Int) -> Threshold { Threshold { numerator, denominator } }
+
+fn parties(votes: [Int]) -> List<Claimant> { votes.map(weight => Claimant { weight }) }
+
+test "a party that exactly reaches the threshold is in, and one below it is out" {
+  field = parties([4800, 3100, 1200, 500, 400])
+  expect allot_with_threshold(30, field, :dhondt, five_percent) == [16, 10, 3, 1, 0]
+  expect allot_with_threshold(30, field, :dhondt, fraction(0, 1)) == [15, 10, 3, 1, 1]
+}
+
+test "the threshold is judged once, against the whole sum" {
+  expect allot_with_threshold(20, parties([5000, 4031, 499, 470]), :sainte_lague, five_percent)
+    == [11, 9, 0, 0]
+}
+
+test "a party under the threshold gets no first unit" {
+  field = parties([60, 37, 3, 0])
+  expect allot_with_threshold(10, field, :adams, fraction(325, 10_000)) == [6, 4, 0, 0]
+  expect allot_with_threshold(10, field, :adams, fraction(3, 100)) == [5, 4, 1, 0]
+}
+
+test "those who reach the threshold keep to their limits" {
+  field = [
+    Claimant { weight: 60, maximum: 8 },
+    Claimant { weight: 30 },
+    Claimant { weight: 6, minimum: 4 },
+    Claimant { weight: 4 },
+  ]
+
+  expect allot_with_threshold(20, field, :sainte_lague, five_percent) == [8, 8, 4, 0]
+}
+
+test "rounding and overflow don't decide who reaches the threshold" {
+  field = parties([most, most, most - 1])
+  expect allot_with_threshold(9, field, :dhondt, fraction(1, 3)) == [5, 4, 0]
+  expect allot_with_threshold(9, field, :dhondt, fraction(3_074_457_345_618_258_602, most))
+    == [3, 3, 3]
+}
+
+test "the threshold's numerator times the sum may be too large for an i128" {
+  expect allot_with_threshold(
+    1,
+    parties(List.filled(5, most)),
+    :dhondt,
+    fraction(most, most),
+  ) fails :threshold_leaves_too_little_room(0)
+}
+
+test "a threshold may be 1, and nobody is under one if every weight is 0" {
+  expect allot_with_threshold(5, parties([0, 7]), :dhondt, fraction(1, 1)) == [0, 5]
+  expect allot_with_threshold(5, parties([0, 0]), :dhondt, five_percent) == [5, 0]
+}
+
+test "a malformed threshold comes after a negative total, and before a claimant's fault" {
+  field = [Claimant { weight: 100 }, Claimant { weight: 1, minimum: -1 }]
+  malformed = each(fraction(-1, 100), fraction(101, 100), fraction(0, 0), fraction(-5, -100))
+  expect allot_with_threshold(5, field, :dhondt, malformed) fails :malformed_threshold
+  expect allot_with_threshold(5, field, :dhondt, five_percent) fails :negative_minimum(1)
+  expect allot_with_threshold(-1, field, :dhondt, malformed) fails :negative_total
+  expect allot_with_threshold(-1, field, :dhondt, five_percent) fails :negative_total
+}
+
+test "a claimant under the threshold gets its minimum, and no more" {
+  method = each(Method.all)
+  field = [Claimant { weight: 96 }, Claimant { weight: 4, minimum: 2 }]
+  expect allot_with_threshold(1000, field, method, five_percent) == [998, 2]
+  expect allot_with_threshold(1, field, method, five_percent) fails :total_below_minimums(2)
+}
+
+test "what the others can't take is refused, and doesn't go to those under the threshold" {
+  method = each(Method.all)
+  field = [Claimant { weight: 96, maximum: 8 }, Claimant { weight: 4, minimum: 1, maximum: 5 }]
+  expect allot_with_threshold(9, field, method, five_percent) == [8, 1]
+  expect allot_with_threshold(
+    each(10, 13),
+    field,
+    method,
+    five_percent,
+  ) fails :threshold_leaves_too_little_room(9)
+
+  // This couldn't be met without the threshold either.
+  expect allot_with_threshold(14, field, method, five_percent) fails :total_above_maximums(13)
+}
+
+test "if nobody reaches the threshold, there's no room for any units" {
+  field = parties([1, 1, 1])
+  expect allot_with_threshold(0, field, :dhondt, fraction(1, 2)) == [0, 0, 0]
+  expect allot_with_threshold(
+    1,
+    field,
+    :dhondt,
+    fraction(1, 2),
+  ) fails :threshold_leaves_too_little_room(0)
+  expect allot_with_threshold(1, [], :dhondt, fraction(1, 2)) fails :no_claimants
+}
+
+fn printed_refusal(total: Int, threshold: Threshold) -> Text {
+  _ = allot_with_threshold(total, parties([1, 1]), :dhondt, threshold) catch refusal {
+    return "{refusal}"
+  }
+
+  "met"
+}
+
+test "one catch can print either kind of refusal" {
+  expect printed_refusal(-1, five_percent) == "the total is negative"
+  expect printed_refusal(1, fraction(1, 0))
+    == "the threshold isn't a fraction from 0 to 1 with a positive denominator"
+  expect printed_refusal(1, fraction(1, 1))
+    == "the threshold leaves room for only 0, which is less than the total"
+}
