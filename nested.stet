@@ -89,7 +89,9 @@ pub fn allot_nested(total: Int, entries: [Entry], method: Method) -> List<Share>
   layout = lay_out(entries)
   figures = measure(layout)
   check_nested_request(total, layout, figures)
-  shares = nest(divide_rows(total, layout, figures, method), layout)
+  proof list_is_met(total, entries, method)
+  top = divide_list(total, figures[..entries.size], method, proof_only(entries))
+  shares = nest(divide_rows(top, layout, figures, method), layout)
   proof divided_shares_are_met(total, entries, shares, method)
   shares
 }

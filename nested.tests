@@ -1,19 +1,6 @@
-import /tests/entries { chain, group, one, pool }
+import /tests/entries { chain, group, one, pool, written }
 
 const most = Int.max_value()
-
-// Writes a group's share and then its members', as in "4 [2, 1, 1]".
-fn written(shares: [Share]) -> Text {
-  parts = shares.map(share => {
-    if share.members.is_empty() {
-      "{share.units}"
-    } else {
-      "{share.units} [{written(share.members)}]"
-    }
-  })
-
-  parts.join(", ")
-}
 
 fn answer(total: Int, entries: [Entry], method: Method) -> Text {
   written(allot_nested(total, entries, method))

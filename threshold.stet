@@ -40,6 +40,25 @@ pub fn allot_with_threshold(
   divide_with_threshold(total, copy claimants, method, threshold)
 }
 
+// Returns the shares as `allot_nested` does, except that a top entry whose weight is less than the
+// threshold's fraction of all the top weights wins no units. It gets just its working minimum. A
+// group is judged as one entry, and its members aren't judged.
+pub fn allot_nested_with_threshold(
+  total: Int,
+  entries: [Entry],
+  method: Method,
+  threshold: Threshold,
+) -> List<Share> fails NestedRefusal | ThresholdRefusal {
+  if total < 0 { fail NestedRefusal.negative_total }
+  check_threshold(threshold)
+  layout = lay_out(entries)
+  figures = measure(layout)
+  check_nested_request(total, layout, figures)
+  claimants = list_claimants(proof_only(total), figures[..entries.size], proof_only(entries))
+  top = divide_with_threshold(total, claimants, method, threshold)
+  nest(divide_rows(top, layout, figures, method), layout)
+}
+
 fn check_threshold(threshold: Threshold) fails ThresholdRefusal {
   if threshold.denominator < 1 or not (0 <= threshold.numerator <= threshold.denominator) {
     fail :malformed_threshold

@@ -1,3 +1,5 @@
+import /tests/entries { group, one, pool, written }
+
 const most = Int.max_value()
 const five_percent = Threshold { numerator: 5, denominator: 100 }
 
@@ -111,4 +113,43 @@ test "one catch can print either kind of refusal" {
     == "the threshold isn't a fraction from 0 to 1 with a positive denominator"
   expect printed_refusal(1, fraction(1, 1))
     == "the threshold leaves room for only 0, which is less than the total"
+}
+
+fn answer(total: Int, entries: [Entry], method: Method) -> Text {
+  written(allot_nested_with_threshold(total, entries, method, five_percent))
+}
+
+test "small parties can get in by forming an alliance" {
+  entries: List<Entry> = [one(56), one(30), one(4), pool([one(3), one(3)]), pool([one(2), one(2)])]
+  expect answer(50, entries, :sainte_lague) == "31, 16, 0, 3 [2, 1], 0 [0, 0]"
+}
+
+test "a group is judged by its own weight, and its members aren't judged" {
+  expect answer(40, [group(1, [one(97), one(3)]), one(1)], :sainte_lague) == "20 [19, 1], 20"
+  expect answer(40, [group(1, [one(97), one(3)]), one(20)], :adams) == "0 [0, 0], 40"
+}
+
+test "a group under the threshold gets its working minimum, which its members divide" {
+  members: List<Entry> = [one(3), one(1, minimum: 1)]
+  expect answer(1000, [one(96), pool(members)], :adams) == "999, 1 [0, 1]"
+  expect answer(1000, [one(96), pool(members, minimum: 8)], :adams) == "992, 8 [6, 2]"
+}
+
+test "what a group's members can't take is refused, and doesn't go to those under the threshold" {
+  entries: List<Entry> = [pool([one(90, maximum: 5), one(6, maximum: 3)]), one(4)]
+  expect answer(8, entries, :dhondt) == "8 [5, 3], 0"
+  expect answer(9, entries, :dhondt) fails :threshold_leaves_too_little_room(8)
+}
+
+test "with groups, a malformed threshold also comes between a negative total and any fault" {
+  entries: List<Entry> = [one(100), pool([one(1, minimum: -1)])]
+  malformed = each(fraction(-1, 100), fraction(101, 100), fraction(0, 0))
+  expect allot_nested_with_threshold(-1, entries, :dhondt, malformed) fails :negative_total
+  expect allot_nested_with_threshold(5, entries, :dhondt, malformed) fails :malformed_threshold
+  expect answer(5, entries, :dhondt) fails :faulty_entry([1, 0], :negative_minimum)
+}
+
+test "a group under the threshold is still refused if its members can't meet its limits" {
+  cramped = pool([one(1, minimum: 2)], maximum: 1)
+  expect answer(5, [one(100), cramped], :dhondt) fails :faulty_entry([1], :members_need_more(2))
 }

@@ -2,14 +2,19 @@
 
 part of apportion
 
-// Returns each row's units.
-fn divide_rows(total: Int, layout: Layout, figures: [Figures], method: Method) -> List<Int> {
-  proved require are_figures_of(figures, layout.rows) and can_all_be_met(total, layout.top())
+// Returns each row's units, given those of the top rows.
+fn divide_rows(
+  take top: List<Int>,
+  layout: Layout,
+  figures: [Figures],
+  method: Method,
+) -> List<Int> {
+  proved require are_figures_of(figures, layout.rows) and top.size == layout.starts[0]
+  proved require every at in 0..top.size { can_take(layout.rows[at], top[at]) }
   claim result.size == layout.rows.size and layout.divides(result.size, result, method)
-  claim result[..layout.starts[0]] == list_shares(total, layout.top(), method)
+  claim result[..layout.starts[0]] == top
 
-  proof list_is_met(total, layout.top(), method)
-  var units = divide_list(total, figures[..layout.starts[0]], method, proof_only(layout.top()))
+  var units = top
   for row, entry in layout.rows {
     invariant units.size == layout.starts[row]
       and layout.starts[0] <= units.size
@@ -36,17 +41,30 @@ fn divide_list(
   proved require are_figures_of(list, entries) and can_all_be_met(total, entries)
   claim result == list_shares(total, entries, method)
 
+  claimants = list_claimants(proof_only(total), list, entries)
+  allot(total, claimants, method) catch _ { panic("a share within working limits can be divided") }
+}
+
+// Each entry as one claimant. The figures fit in Ints, since the list can meet `total`.
+fn list_claimants(
+  total: ProofOnly<Int>,
+  list: [Figures],
+  entries: ProofOnly<List<Entry>>,
+) -> List<Claimant> {
+  proved require are_figures_of(list, entries)
+    and can_all_be_met(total, entries)
+    and total < 1 << 63
+  claim result == as_claimants(entries) and can_be_met(total, result)
+
   proof figures_fit_claimants(total, entries)
   proof claimants_can_be_met(total, entries)
 
   // A maximum that's too large for an Int is no limit, since no total reaches it.
-  claimants = list.map(figures => Claimant {
+  list.map(figures => Claimant {
     weight: Int(figures.weight),
     minimum: Int(figures.minimum),
     maximum: if figures.maximum is some(room) { Int.of(room) } else { none },
   })
-
-  allot(total, claimants, method) catch _ { panic("a share within working limits can be divided") }
 }
 
 // Gives the rows' units the shape of the request.

@@ -1,6 +1,6 @@
-// Short ways to write a request's entries in a test.
+// Short ways to write a request's entries, and its answer, in a test.
 
-import apportion { Claimant, Entry, Group }
+import apportion { Claimant, Entry, Group, Share }
 
 pub fn one(weight: Int, minimum: Int = 0, maximum: Int? = none) -> Entry {
   :claimant(Claimant { weight, minimum, maximum })
@@ -24,4 +24,17 @@ pub fn chain(depth: Int, take innermost: Entry) -> List<Entry> {
   var entries: List<Entry> = [innermost]
   for _ in 0..depth { entries = [pool(entries)] }
   entries
+}
+
+// Writes a group's share and then its members', as in "4 [2, 1, 1]".
+pub fn written(shares: [Share]) -> Text {
+  parts = shares.map(share => {
+    if share.members.is_empty() {
+      "{share.units}"
+    } else {
+      "{share.units} [{written(share.members)}]"
+    }
+  })
+
+  parts.join(", ")
 }
