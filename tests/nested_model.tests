@@ -23,12 +23,12 @@ fn own_numbers(entry: Entry) -> Claimant {
   }
 }
 
-fn weight_of(entry: Entry) -> i128 {
+pub fn weight_of(entry: Entry) -> i128 {
   if entry is :group(group) and group.weight == :pooled { return group.members.sum(weight_of) }
   own_numbers(entry).weight
 }
 
-fn working_minimum(entry: Entry) -> i128 {
+pub fn working_minimum(entry: Entry) -> i128 {
   max(own_numbers(entry).minimum, members_of(entry).sum(working_minimum))
 }
 
@@ -38,7 +38,7 @@ fn working_maximum(entry: Entry) -> i128? {
   [own, room_in(members_of(entry))].filter_map(limit => limit).min()
 }
 
-fn room_in(entries: [Entry]) -> i128? {
+pub fn room_in(entries: [Entry]) -> i128? {
   var room: i128 = 0
   for entry in entries { room += try working_maximum(entry) }
   room
@@ -73,7 +73,7 @@ fn check_groups(entries: [Entry], above: [Size]) fails NestedRefusal {
   }
 }
 
-fn divided(total: Int, entries: [Entry], method: Method) -> List<Share> {
+pub fn divided(total: Int, entries: [Entry], method: Method) -> List<Share> {
   claimants = entries.map(entry => Claimant {
     weight: Int(weight_of(entry)),
     minimum: Int(working_minimum(entry)),
@@ -91,7 +91,7 @@ fn divided(total: Int, entries: [Entry], method: Method) -> List<Share> {
   })
 }
 
-fn model(total: Int, entries: [Entry], method: Method) -> List<Share> fails NestedRefusal {
+pub fn model(total: Int, entries: [Entry], method: Method) -> List<Share> fails NestedRefusal {
   if total < 0 { fail :negative_total }
   check_own_numbers(entries, [])
   check_groups(entries, [])
@@ -115,7 +115,7 @@ fn expect_model_answer(total: Int, entries: [Entry], method: Method) -> NestedRe
 }
 
 // Mostly small, so that claims tie and limits meet, but now and then negative or huge.
-fn draw_number(edit rng: random.Rng, bound: Int) -> Int {
+pub fn draw_number(edit rng: random.Rng, bound: Int) -> Int {
   match rng.below(100) {
     0 => -1
     1..=3 => most - rng.below(2)
@@ -123,7 +123,7 @@ fn draw_number(edit rng: random.Rng, bound: Int) -> Int {
   }
 }
 
-fn draw_entries(edit rng: random.Rng, depth: Int) -> List<Entry> {
+pub fn draw_entries(edit rng: random.Rng, depth: Int) -> List<Entry> {
   List.filled_by(rng.below(4), _ => {
     weight = draw_number(edit rng, 5)
     minimum = if rng.below(3) == 0 { draw_number(edit rng, 4) } else { 0 }
@@ -136,7 +136,7 @@ fn draw_entries(edit rng: random.Rng, depth: Int) -> List<Entry> {
   })
 }
 
-fn outcome_name(refusal: NestedRefusal?) -> Text {
+pub fn outcome_name(refusal: NestedRefusal?) -> Text {
   reason = refusal else return "met"
   match reason {
     :negative_total => "negative total"
@@ -185,7 +185,7 @@ test "a request with no groups gets allot's shares" (
 }
 
 // Returns the place of some claimant, unless the way down ends in an empty list.
-fn add_weight_somewhere(edit rng: random.Rng, edit entries: [Entry]) -> List<Int>? {
+pub fn add_weight_somewhere(edit rng: random.Rng, edit entries: [Entry]) -> List<Int>? {
   if entries.is_empty() { return none }
   at = rng.below(entries.size)
   match edit entries[at] {
@@ -197,7 +197,7 @@ fn add_weight_somewhere(edit rng: random.Rng, edit entries: [Entry]) -> List<Int
   }
 }
 
-fn units_at(shares: [Share], place: [Int]) -> Int {
+pub fn units_at(shares: [Share], place: [Int]) -> Int {
   share = shares[place[0]]
   if place.size == 1 { share.units } else { units_at(share.members, place[1..]) }
 }
