@@ -3,13 +3,15 @@
 pub module
 
 part divisors, handing_out, head_start, laws, priority, refusing, rules
-part nested, threshold
+part nested
 part nested/dividing
 part nested/figures
 part nested/laws
 part nested/layout
 part nested/refusing
 part nested/rules
+part threshold
+part threshold/rules
 part proofs/bids, proofs/fairness, proofs/quotas, proofs/speed, proofs/strength
 part proofs/lists, proofs/rows, proofs/sizes
 

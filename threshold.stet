@@ -34,6 +34,48 @@ pub fn allot_with_threshold(
   method: Method,
   threshold: Threshold,
 ) -> List<Int> fails Refusal | ThresholdRefusal {
+  // A request is refused just when it would be without the threshold, or the threshold is malformed
+  // or leaves too little room.
+  claim succeeds
+    == (threshold.is_well_formed()
+      and can_be_met(total, claimants)
+      and leaves_room_for(total, claimants, threshold))
+
+  // The reason that's given is true, and is the first in a fixed order.
+  claim if fails Refusal(reason) {
+    reason.is_true_of(total, claimants)
+      and reason.comes_first(total, claimants)
+      and (reason == :negative_total or threshold.is_well_formed())
+  }
+
+  claim if fails ThresholdRefusal(reason) {
+    reason.is_true_of(total, claimants, threshold)
+      and total >= 0
+      and (reason == :malformed_threshold
+        or (threshold.is_well_formed() and can_be_met(total, claimants)))
+  }
+
+  // The shares add up to the total and keep to their limits, and nobody under the threshold wins a
+  // unit.
+  claim if succeeds {
+    result.sum() == total and are_within_limits(claimants, result)
+  }
+
+  claim if succeeds {
+    every at in 0..claimants.size {
+      if is_under(claimants, at, threshold) { result[at] == claimants[at].minimum }
+    }
+  }
+
+  // The others get the one-at-a-time answer.
+  claim if succeeds {
+    result == one_at_a_time(total, held_back(claimants, threshold), method)
+  }
+
+  // No request makes it overflow, crash or run forever.
+  claim never panics
+  claim terminates
+
   if total < 0 { fail Refusal.negative_total }
   check_threshold(threshold)
   check_request(total, claimants)
@@ -60,6 +102,9 @@ pub fn allot_nested_with_threshold(
 }
 
 fn check_threshold(threshold: Threshold) fails ThresholdRefusal {
+  claim succeeds == threshold.is_well_formed()
+  claim if fails reason { reason == :malformed_threshold }
+
   if threshold.denominator < 1 or not (0 <= threshold.numerator <= threshold.denominator) {
     fail :malformed_threshold
   }
@@ -72,6 +117,20 @@ fn divide_with_threshold(
   method: Method,
   threshold: Threshold,
 ) -> List<Int> fails ThresholdRefusal {
+  proved require can_be_met(total, claimants) and threshold.is_well_formed()
+  claim succeeds == leaves_room_for(total, claimants, threshold)
+  claim if fails reason {
+    reason != :malformed_threshold and reason.is_true_of(total, claimants, threshold)
+  }
+
+  claim if succeeds {
+    result == one_at_a_time(total, held_back(claimants, threshold), method)
+  }
+
+  claim if succeeds {
+    result.sum() == total and are_within_limits(held_back(claimants, threshold), result)
+  }
+
   allot(total, hold_back(claimants, threshold), method) catch refusal {
     :total_above_maximums(room) = refusal else panic("a threshold only lowers maximums")
     fail :threshold_leaves_too_little_room(room)
@@ -81,6 +140,9 @@ fn divide_with_threshold(
 // Lowers the maximum of each claimant who is under the threshold to their minimum. A weight of 0
 // wouldn't do, since it still takes the units that nobody else has room for.
 fn hold_back(take claimants: List<Claimant>, threshold: Threshold) -> List<Claimant> {
+  proved require are_well_formed(claimants) and threshold.is_well_formed()
+  claim result == held_back(claimants, threshold)
+
   whole = claimants.sum(claimant => i128(claimant.weight))
   for edit claimant in claimants {
     if threshold.leaves_out(claimant.weight, whole) { claimant.maximum = claimant.minimum }
@@ -91,5 +153,8 @@ fn hold_back(take claimants: List<Claimant>, threshold: Threshold) -> List<Claim
 
 // Whether weight / whole is less than the threshold. The products may not fit in an i128.
 fn Threshold.leaves_out(self, weight: Count, whole: wide.Factor) -> Bool {
+  proved require @is_well_formed()
+  claim result == @is_missed_by(weight, whole)
+
   wide.product(weight, @denominator) < wide.product(@numerator, whole)
 }

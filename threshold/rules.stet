@@ -1,0 +1,52 @@
+// Says what the right answer to a request with a threshold is, in the way that rules.stet does for
+// one without. The arithmetic is exact.
+
+part of apportion
+
+pub spec fn Threshold.is_well_formed(self) -> Bool {
+  1 <= @denominator and 0 <= @numerator <= @denominator
+}
+
+// Whether `weight` is less than this fraction of `whole`, multiplied out.
+pub spec fn Threshold.is_missed_by(self, weight: Int, whole: Int) -> Bool {
+  weight * @denominator < @numerator * whole
+}
+
+// Whether the claimant at this index is under the threshold.
+pub spec fn is_under(claimants: [Claimant], at: Int, threshold: Threshold) -> Bool {
+  0 <= at < claimants.size
+    and threshold.is_missed_by(claimants[at].weight, sum_of_weights(claimants))
+}
+
+spec fn sum_of_weights(claimants: [Claimant]) -> Int { claimants.sum(claimant => claimant.weight) }
+
+// The same claimants, except that those under the threshold have no room past their minimum.
+spec fn held_back(claimants: [Claimant], threshold: Threshold) -> [Claimant] {
+  whole = sum_of_weights(claimants)
+  claimants.map(claimant => {
+    if threshold.is_missed_by(claimant.weight, whole) {
+      Claimant { ..claimant, maximum: claimant.minimum }
+    } else {
+      claimant
+    }
+  })
+}
+
+spec fn leaves_room_for(total: Int, claimants: [Claimant], threshold: Threshold) -> Bool {
+  held = held_back(claimants, threshold)
+  not are_all_capped(held) or total <= sum_of_maximums(held)
+}
+
+spec fn ThresholdRefusal.is_true_of(
+  self,
+  total: Int,
+  claimants: [Claimant],
+  threshold: Threshold,
+) -> Bool {
+  held = held_back(claimants, threshold)
+  match self {
+    :malformed_threshold => not threshold.is_well_formed()
+    :threshold_leaves_too_little_room(room) =>
+      are_all_capped(held) and room == sum_of_maximums(held) and total > room
+  }
+}
