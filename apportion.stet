@@ -13,7 +13,7 @@ part nested/rules
 part threshold
 part threshold/rules
 part proofs/bids, proofs/fairness, proofs/quotas, proofs/speed, proofs/strength
-part proofs/lists, proofs/rows, proofs/sizes
+part proofs/lists, proofs/rows, proofs/sizes, proofs/thresholds
 
 import ./wide
 

@@ -91,6 +91,43 @@ pub fn allot_nested_with_threshold(
   method: Method,
   threshold: Threshold,
 ) -> List<Share> fails NestedRefusal | ThresholdRefusal {
+  // A request is refused just when it would be without the threshold, or the threshold is malformed
+  // or leaves too little room.
+  claim succeeds
+    == (threshold.is_well_formed()
+      and can_all_be_met(total, entries)
+      and leaves_room_for(total, as_claimants(entries), threshold))
+
+  // The reason that's given is true, and is the first in a fixed order.
+  claim if fails NestedRefusal(reason) {
+    reason.is_true_of(total, entries)
+      and reason.comes_first(total, entries)
+      and (reason == :negative_total or threshold.is_well_formed())
+  }
+
+  claim if fails ThresholdRefusal(reason) {
+    reason.is_true_of(total, as_claimants(entries), threshold)
+      and total >= 0
+      and (reason == :malformed_threshold
+        or (threshold.is_well_formed() and can_all_be_met(total, entries)))
+  }
+
+  // The shares add up at every level and keep to their limits, and no top entry under the threshold
+  // wins a unit.
+  claim if succeeds { are_met_by(total, entries, result) }
+  claim if succeeds {
+    every at in 0..entries.size {
+      if entry_is_under(entries, at, threshold) { result[at].units == working_minimum(entries[at]) }
+    }
+  }
+
+  // The other top entries get the one-at-a-time answer, and so does every list below the top.
+  claim if succeeds { are_divided_with(threshold, total, entries, result, method) }
+
+  // No request makes it overflow, crash, run out of stack or run forever.
+  claim never panics
+  claim terminates
+
   if total < 0 { fail NestedRefusal.negative_total }
   check_threshold(threshold)
   layout = lay_out(entries)
@@ -98,7 +135,13 @@ pub fn allot_nested_with_threshold(
   check_nested_request(total, layout, figures)
   claimants = list_claimants(proof_only(total), figures[..entries.size], proof_only(entries))
   top = divide_with_threshold(total, claimants, method, threshold)
-  nest(divide_rows(top, layout, figures, method), layout)
+  proof held_shares_can_be_taken(total, entries, threshold, top)
+  shares = nest(divide_rows(top, layout, figures, method), layout)
+  prove every at in 0..entries.size { entries[at].is_met_by(shares[at]) } by {
+    divided_share_is_met(entries[at], shares[at], method)
+  }
+
+  shares
 }
 
 fn check_threshold(threshold: Threshold) fails ThresholdRefusal {

@@ -50,3 +50,21 @@ spec fn ThresholdRefusal.is_true_of(
       are_all_capped(held) and room == sum_of_maximums(held) and total > room
   }
 }
+
+// Whether the top entry at this index is under the threshold.
+pub spec fn entry_is_under(entries: [Entry], at: Int, threshold: Threshold) -> Bool {
+  0 <= at < entries.size
+    and threshold.is_missed_by(weight_of(entries[at]), entries.sum(entry => weight_of(entry)))
+}
+
+// As `are_divided`, with those under the threshold held back in the top list, and only there.
+spec fn are_divided_with(
+  threshold: Threshold,
+  total: Int,
+  entries: [Entry],
+  shares: [Share],
+  method: Method,
+) -> Bool {
+  units_of(shares) == one_at_a_time(total, held_back(as_claimants(entries), threshold), method)
+    and every at in 0..entries.size { is_divided(entries[at], shares[at], method) }
+}
