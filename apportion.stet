@@ -11,6 +11,7 @@ part nested/layout
 part nested/refusing
 part nested/rules
 part threshold
+part threshold/laws
 part threshold/rules
 part proofs/bids, proofs/fairness, proofs/quotas, proofs/speed, proofs/strength
 part proofs/lists, proofs/rows, proofs/sizes, proofs/thresholds

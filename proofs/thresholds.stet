@@ -20,3 +20,20 @@ proof fn held_shares_can_be_taken(
   prove sum_of_weights(as_claimants(entries)) == entries.sum(entry => weight_of(entry))
   no_share_exceeds_the_sum(as_claimants(entries), units)
 }
+
+proof fn zero_holds_nobody_back(claimants: [Claimant], threshold: Threshold) {
+  require are_well_formed(claimants), threshold.numerator == 0, threshold.denominator >= 1
+  claim held_back(claimants, threshold) == claimants
+}
+
+proof fn divided_share_is_unique(entry: Entry, share: Share, other: Share, method: Method) {
+  require is_divided(entry, share, method),
+    is_divided(entry, other, method),
+    share.units == other.units
+  claim share == other
+
+  :group(group) = entry else return
+  prove every at in 0..group.members.size { share.members[at] == other.members[at] } by {
+    divided_share_is_unique(group.members[at], share.members[at], other.members[at], method)
+  }
+}
