@@ -135,23 +135,9 @@ pub proof fn gaining_weight_never_hurts(
     if allot(total, after, method) returns later { shares[i] <= later[i] }
   }
 
-  if not (can_be_met(total, before) and can_be_met(total, after)) { return }
-  one_at_a_time_is_fair(total, before, method)
-  one_at_a_time_is_fair(total, after, method)
-  (first, second) = (one_at_a_time(total, before, method), one_at_a_time(total, after, method))
-  if first[i] <= second[i] { return }
-
-  // Then i lost a unit to some j, whose claim to it was weaker even before.
-  j = someone_gains(first, second, i)
-  precedence_widens(before, method, i, first[i] - 1, j, first[j], second[i], second[j] - 1)
-  more_weight_strengthens(
-    method,
-    before[i].weight,
-    after[i].weight,
-    second[i],
-    before[j].weight,
-    second[j] - 1,
-  )
+  if can_be_met(total, before) and can_be_met(total, after) {
+    tighter_rivals_never_hurt(total, before, after, method, i)
+  }
 }
 
 // If any shares at all would meet a request that has no negative numbers, it isn't refused.

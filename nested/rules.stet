@@ -17,7 +17,7 @@ spec fn weight_of(entry: Entry) -> Int {
   }
 }
 
-spec fn working_minimum(entry: Entry) -> Int {
+pub spec fn working_minimum(entry: Entry) -> Int {
   match entry {
     :claimant(claimant) => claimant.minimum
     :group(group) => max(group.minimum, group.members.sum(member => working_minimum(member)))

@@ -160,3 +160,41 @@ spec fn someone_gains(before: [Int], after: [Int], i: Int) -> Int {
 
   range_list(0, before.size).find_where(j => after[j] > before[j]) else 0
 }
+
+// Claimant i loses nothing by gaining weight, or by the others' having less room.
+proof fn tighter_rivals_never_hurt(
+  total: Int,
+  before: [Claimant],
+  after: [Claimant],
+  method: Method,
+  i: Int,
+) {
+  require can_be_met(total, before), can_be_met(total, after)
+  require 0 <= i < before.size, after.size == before.size, after[i].weight >= before[i].weight
+  require after[i].minimum == before[i].minimum, after[i].maximum == before[i].maximum
+  require every at in 0..before.size {
+    at == i
+      or (after[at].weight == before[at].weight
+        and after[at].minimum == before[at].minimum
+        and (after[at].maximum == before[at].maximum or after[at].maximum == after[at].minimum))
+  }
+
+  spec (first, second) = (one_at_a_time(total, before, method), one_at_a_time(total, after, method))
+  claim first[i] <= second[i]
+
+  one_at_a_time_is_fair(total, before, method)
+  one_at_a_time_is_fair(total, after, method)
+  if first[i] <= second[i] { return }
+
+  // Then i lost a unit to some j, whose claim to it was weaker even before.
+  j = someone_gains(first, second, i)
+  precedence_widens(before, method, i, first[i] - 1, j, first[j], second[i], second[j] - 1)
+  more_weight_strengthens(
+    method,
+    before[i].weight,
+    after[i].weight,
+    second[i],
+    before[j].weight,
+    second[j] - 1,
+  )
+}

@@ -37,3 +37,28 @@ proof fn divided_share_is_unique(entry: Entry, share: Share, other: Share, metho
     divided_share_is_unique(group.members[at], share.members[at], other.members[at], method)
   }
 }
+
+proof fn held_shares_show_room(
+  total: Int,
+  claimants: [Claimant],
+  threshold: Threshold,
+  units: [Int],
+) {
+  require units.sum() == total, are_within_limits(held_back(claimants, threshold), units)
+  claim leaves_room_for(total, claimants, threshold)
+}
+
+proof fn taken_shares_show_room(total: Int, entries: [Entry], threshold: Threshold, units: [Int]) {
+  require can_all_be_met(total, entries), total < 1 << 63
+  require units.size == entries.size, units.sum() == total
+  require every at in 0..entries.size { can_take(entries[at], units[at]) }
+  require every at in 0..entries.size {
+    if entry_is_under(entries, at, threshold) { units[at] == working_minimum(entries[at]) }
+  }
+
+  claim leaves_room_for(total, as_claimants(entries), threshold)
+
+  figures_fit_claimants(total, entries)
+  prove sum_of_weights(as_claimants(entries)) == entries.sum(entry => weight_of(entry))
+  held_shares_show_room(total, as_claimants(entries), threshold, units)
+}

@@ -92,3 +92,184 @@ pub proof fn no_nested_share_shrinks_with_threshold(
     }
   }
 }
+
+// A threshold never costs a unit to anyone who reaches it.
+pub proof fn threshold_only_hurts_those_under(
+  total: Int,
+  claimants: [Claimant],
+  method: Method,
+  threshold: Threshold,
+  i: Size,
+) {
+  require fits_in_code(total, claimants)
+  require i < claimants.size, not is_under(claimants, i, threshold)
+  claim if allot_with_threshold(total, claimants, method, threshold) returns shares {
+    if allot(total, claimants, method) returns plain { shares[i] >= plain[i] }
+  }
+
+  held = held_back(claimants, threshold)
+  if can_be_met(total, claimants) and can_be_met(total, held) {
+    tighter_rivals_never_hurt(total, claimants, held, method, i)
+  }
+}
+
+// Gaining weight never shrinks a claimant's own share, though it may push others under the
+// threshold.
+pub proof fn gaining_weight_never_hurts_with_threshold(
+  total: Int,
+  before: [Claimant],
+  after: [Claimant],
+  method: Method,
+  threshold: Threshold,
+  i: Size,
+) {
+  require fits_in_code(total, before)
+  require i < before.size, after.size == before.size, after[i].weight >= before[i].weight
+  require after[i].minimum == before[i].minimum, after[i].maximum == before[i].maximum
+  require every at in 0..before.size { at == i or after[at] == before[at] }
+  claim if allot_with_threshold(total, before, method, threshold) returns shares {
+    if allot_with_threshold(total, after, method, threshold) returns later { shares[i] <= later[i] }
+  }
+
+  (first, second) = (held_back(before, threshold), held_back(after, threshold))
+  if not (threshold.is_well_formed()
+      and can_be_met(total, before)
+      and can_be_met(total, first)
+      and can_be_met(total, second)) {
+    return
+  }
+
+  if is_under(before, i, threshold) { return }
+  gain = after[i].weight - before[i].weight
+  prove after == before.with_item_at(i, after[i])
+  prove sum_of_weights(after) == sum_of_weights(before) + gain
+  prove not is_under(after, i, threshold)
+  prove every at in 0..before.size {
+    if is_under(before, at, threshold) { is_under(after, at, threshold) }
+  }
+
+  tighter_rivals_never_hurt(total, first, second, method, i)
+}
+
+// Nobody gets less than a lighter claimant, or than an equal one who is listed later, unless the
+// one is at their maximum or the other at their minimum.
+pub proof fn nobody_is_overtaken_with_threshold(
+  total: Int,
+  claimants: [Claimant],
+  method: Method,
+  threshold: Threshold,
+  i: Size,
+  j: Size,
+) {
+  require fits_in_code(total, claimants)
+  require i < claimants.size, j < claimants.size
+
+  spec (w, v) = (claimants[i].weight, claimants[j].weight)
+
+  require w > v or (w == v and i < j)
+
+  claim if allot_with_threshold(total, claimants, method, threshold) returns shares {
+    shares[i] >= shares[j] or claimants[i].maximum == shares[i] or shares[j] == claimants[j].minimum
+  }
+
+  if not threshold.is_well_formed() or is_under(claimants, j, threshold) { return }
+  prove not is_under(claimants, i, threshold)
+  held = held_back(claimants, threshold)
+  if not can_be_met(total, held) { return }
+  one_at_a_time_is_fair(total, held, method)
+  answer = one_at_a_time(total, held, method)
+  if answer[i] >= answer[j] { return }
+  precedence_widens(held, method, i, answer[i], j, answer[i], answer[i], answer[j] - 1)
+}
+
+// If those who reach the threshold can have whole shares within their limits, at exactly `units`
+// for every `weight`, and the others' minimums make up the total, those are the shares given.
+pub proof fn exact_proportions_are_kept_with_threshold(
+  total: Int,
+  claimants: [Claimant],
+  method: Method,
+  threshold: Threshold,
+  exact: [Int],
+  units: Int,
+  weight: Int,
+) {
+  require fits_in_code(total, claimants)
+  require weight > 0, exact.sum() == total, are_within_limits(claimants, exact)
+  require every at in 0..claimants.size {
+    if is_under(claimants, at, threshold) {
+      exact[at] == claimants[at].minimum
+    } else {
+      exact[at] * weight == units * claimants[at].weight
+    }
+  }
+
+  claim if allot_with_threshold(total, claimants, method, threshold) returns shares {
+    shares == exact
+  }
+
+  held = held_back(claimants, threshold)
+  if not can_be_met(total, held) { return }
+  one_at_a_time_is_fair(total, held, method)
+  answer = one_at_a_time(total, held, method)
+  prove every i in 0..claimants.size { answer[i] >= exact[i] } by {
+    if answer[i] < exact[i] {
+      j = someone_gains(exact, answer, i)
+      proportional_lead_is_stronger(
+        method,
+        units,
+        weight,
+        claimants[i].weight,
+        exact[i],
+        claimants[j].weight,
+        exact[j],
+      )
+      precedence_widens(held, method, j, answer[j] - 1, i, answer[i], exact[j], exact[i] - 1)
+    }
+  }
+}
+
+// If any shares at all would meet a well-formed request, and give those under the threshold just
+// their minimums, it isn't refused.
+pub proof fn no_needless_refusal_with_threshold(
+  total: Int,
+  claimants: [Claimant],
+  method: Method,
+  threshold: Threshold,
+  shares: [Int],
+) {
+  require fits_in_code(total, claimants), threshold.is_well_formed()
+  require every claimant in claimants { claimant.weight >= 0 and claimant.minimum >= 0 }
+  require shares.sum() == total, are_within_limits(claimants, shares)
+  require every at in 0..claimants.size {
+    if is_under(claimants, at, threshold) { shares[at] == claimants[at].minimum }
+  }
+
+  claim allot_with_threshold(total, claimants, method, threshold) succeeds
+
+  held_shares_show_room(total, claimants, threshold, shares)
+}
+
+// The same goes for a request with groups.
+pub proof fn no_needless_nested_refusal_with_threshold(
+  total: Int,
+  entries: [Entry],
+  method: Method,
+  threshold: Threshold,
+  shares: [Share],
+) {
+  require entries_fit_in_code(total, entries), threshold.is_well_formed()
+  require every entry in entries { entry.is_well_formed() }
+  require are_met_by(total, entries, shares)
+  require every at in 0..entries.size {
+    if entry_is_under(entries, at, threshold) { shares[at].units == working_minimum(entries[at]) }
+  }
+
+  claim allot_nested_with_threshold(total, entries, method, threshold) succeeds
+
+  prove every at in 0..entries.size { can_take(entries[at], shares[at].units) } by {
+    met_share_is_allowed(entries[at], shares[at])
+  }
+
+  allowed_shares_can_be_met(total, entries, shares)
+  taken_shares_show_room(total, entries, threshold, units_of(shares))
+}
