@@ -142,6 +142,58 @@ list was given. They don't compare claimants in different lists.
 The rest hold throughout: shares add up and keep to their limits, no refusal is needless, and
 neither a larger total nor gaining weight shrinks a claimant's share.
 
+## Thresholds
+
+`allot_with_threshold` and `allot_nested_with_threshold` take a `Threshold` as a fourth argument,
+and leave out whoever falls short of it.
+
+```stet
+import local/apportion { Claimant, Entry, Group, Threshold }
+
+fn party(votes: Int) -> Entry { :claimant(Claimant { weight: votes }) }
+
+fn main() {
+  five_percent = Threshold { numerator: 5, denominator: 100 }
+
+  // Of 10,000 votes, 500 is just enough. With no threshold, the last party would win a seat too.
+  parties = [4800, 3100, 1200, 500, 400].map(votes => Claimant { weight: votes })
+  seats = apportion.allot_with_threshold(30, parties, :dhondt, five_percent) catch refusal {
+    Console.print("refused: {refusal}")
+    return
+  }
+
+  Console.print("{seats}")  // [16, 10, 3, 1, 0]
+
+  // A party with 4% is out, but two with 3% each get in as an alliance.
+  alliance = Group { weight: :pooled, members: [party(3), party(3)] }
+  entries: List<Entry> = [party(90), party(4), :group(alliance)]
+  shares = apportion.allot_nested_with_threshold(50, entries, :sainte_lague, five_percent)
+  Console.print("{shares.map(share => share.units)}")  // [47, 0, 3]
+}
+```
+
+- **An entry of the top list is under the threshold** if its weight is less than that fraction of
+  the sum of all the top weights. Exactly reaching it is enough. It's judged once, in exact
+  arithmetic, and not again after some are left out. If every weight is 0, nobody is under it.
+- **It wins no units,** by any method, and keeps its place in the answer. **It still gets its
+  minimum,** or for a group its working minimum, so leave that at 0 to shut it out entirely.
+- **The others divide the rest** as they would with no threshold. So the one-at-a-time answer, exact
+  proportions and first units apply among them.
+- **A group is judged as one entry,** by its own or pooled weight. Its members aren't judged.
+- **The time** is about the same. For a million entries, a threshold added about 0.05 seconds with
+  a small total, and about a tenth or less with a large one.
+
+These functions fail with a `Refusal` or a `NestedRefusal`, as the plain ones do, or else with a
+`ThresholdRefusal`. One `catch` can print either type. To match a case, name its type, as in
+`ThresholdRefusal.malformed_threshold`. The reason is the first of these that applies:
+
+1. `:negative_total`.
+2. `:malformed_threshold`: the denominator is below 1, or the numerator is below 0 or above the
+   denominator.
+3. Whatever reason the request would get with no threshold, even for an entry that's under it.
+4. `:threshold_leaves_too_little_room(sum)`: those who reach the threshold can't take the rest of
+   the total, or nobody reaches it. The sum is the largest total that could be met.
+
 ## What's proved
 
 These hold for every request to `allot` and every method. The claims are on `allot`, in laws.stet and in
@@ -183,12 +235,34 @@ nested/laws.stet, and nested/rules.stet defines their terms.
 - `allot_nested` always ends, and never overflows, panics or runs out of stack, as long as memory
   lasts.
 
+These hold for every request with a threshold, with or without groups. The claims are on the two
+functions and in threshold/laws.stet, and threshold/rules.stet defines their terms.
+
+- Who is under the threshold is decided in exact arithmetic, against the sum of all the top weights.
+- An entry that's under it gets just its working minimum. The other top entries get exactly the
+  one-at-a-time answer, and so does each list below the top.
+- The shares add up at every level, and every claimant and group is within its own limits.
+- With a threshold of 0, a request is met just when it would be with none, and gets the same shares.
+- Raising the total never shrinks the share of any claimant or group, if nothing else changes.
+- A request is refused only if it's malformed, or no shares could meet it while giving those under
+  the threshold just their working minimums. The reason is true, and is the first in the order
+  above.
+- Both functions always end, and never overflow, panic or run out of stack, as long as memory lasts.
+
+These are proved just for `allot_with_threshold`, which has no groups:
+
+- Nobody who reaches the threshold gets less than they would without it.
+- Nobody gets less than a lighter claimant, and gaining weight never shrinks a claimant's own share,
+  both on the same terms as for `allot`.
+- If those who reach it can have exactly proportional shares of the rest, whole and within their
+  limits, they're the ones given.
+
 The proofs assume the claims of Stet's standard library, such as its heap's. None of these rules is
 left to a check at run time.
 
-Your own program can rely on them. It can call either function under `must not panic`, and use their
-claims and the laws in its own proofs, as tests/relying/main.stet and tests/relying_nested/main.stet
-do.
+Your own program can rely on them. It can call any of the four functions under `must not panic`, and
+use their claims and the laws in its own proofs, as the programs in tests/relying/,
+tests/relying_nested/ and tests/relying_threshold/ do.
 
 ## What's only tested
 
@@ -199,8 +273,11 @@ do.
   were measured by hand.
 - That the time doesn't grow with the depth of nesting. test/large_nested.stet holds 200,000 entries
   to the same limit, in five shapes from one list to a chain.
-- That gaining weight never shrinks the share of a claimant who is inside a group.
+- That a threshold adds little to the time. test/large_threshold.stet holds 200,000 claimants to the
+  same limit, which only rules out a large cost. The figure for a million was measured by hand.
+- That gaining weight never shrinks the share of a claimant who is inside a group, or of any
+  claimant in a request that has both groups and a threshold.
 - The wording of the messages.
 - That the proofs also go through in a program that imports the package, where Stet searches for
-  them again. test/importer.sh tries two such programs for `allot`. slow/importer_nested.sh tries
-  two for `allot_nested`, and has to be run by hand.
+  them again. test/importer.sh tries two such programs for `allot`. slow/importer_nested.sh and
+  slow/importer_threshold.sh do the same for groups and thresholds, and have to be run by hand.
