@@ -173,6 +173,8 @@ pub proof fn nobody_is_overtaken_with_threshold(
   }
 
   if not threshold.is_well_formed() or is_under(claimants, j, threshold) { return }
+
+  // Whoever is as heavy as one who reaches the threshold reaches it too.
   prove not is_under(claimants, i, threshold)
   held = held_back(claimants, threshold)
   if not can_be_met(total, held) { return }
@@ -270,6 +272,7 @@ pub proof fn no_needless_nested_refusal_with_threshold(
     met_share_is_allowed(entries[at], shares[at])
   }
 
+  // The request could be met with no threshold, and the same shares show that it leaves room.
   allowed_shares_can_be_met(total, entries, shares)
   taken_shares_show_room(total, entries, threshold, units_of(shares))
 }
