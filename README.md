@@ -180,8 +180,9 @@ fn main() {
 - **The others divide the rest** as they would with no threshold. So the one-at-a-time answer, exact
   proportions and first units apply among them.
 - **A group is judged as one entry,** by its own or pooled weight. Its members aren't judged.
-- **The time** is about the same. For a million entries, a threshold added about 0.05 seconds with
-  a small total, and about a tenth or less with a large one.
+- **The time** is usually about the same. For a million entries, a threshold added about 0.05
+  seconds with a small total, and about a tenth with a large one. With huge random weights and the
+  largest total, it added about half.
 
 These functions fail with a `Refusal` or a `NestedRefusal`, as the plain ones do, or else with a
 `ThresholdRefusal`. One `catch` can print either type. To match a case, name its type, as in
@@ -196,16 +197,20 @@ These functions fail with a `Refusal` or a `NestedRefusal`, as the plain ones do
 
 ## What's proved
 
-These hold for every request to `allot` and every method. The claims are on `allot`, in laws.stet and in
-divisors.stet, and rules.stet defines their terms.
+A rule about shares applies when the request is met, and one that compares two requests applies when
+both are. That matters most with a threshold, since adding one can turn a request that was met into
+one that's refused. So can gaining weight, since it may push out the only rival with room.
+
+These hold for every request to `allot` and every method. They're stated on `allot`, in laws.stet
+and in divisors.stet, and rules.stet defines their terms.
 
 - The shares add up to the total, and each is within its claimant's limits.
 - They're exactly the one-at-a-time answer, with claims compared in exact arithmetic and ties going
   to whoever is listed first. That covers the shortcut for large totals.
 - A claim's strength is its weight over the divisor in the table above, with the two rules for 0.
 - Raising the total never shrinks anyone's share, if nothing else changes.
-- Nobody gets less than a lighter claimant, or an equal one who is listed later, unless the one is
-  at their maximum or the other at their minimum.
+- Nobody gets less than a rival who is lighter, or who is equal and listed later, unless they're at
+  their maximum or the rival has only its minimum.
 - A weight of 0 gets nothing past its minimum while anyone with weight has room.
 - Gaining weight never shrinks a claimant's own share, if nothing else changes.
 - If exactly proportional shares are whole numbers and within the limits, they're the ones given.
@@ -221,7 +226,7 @@ divisors.stet, and rules.stet defines their terms.
   left is handed out among n claimants in at most 2n rounds. These are invariants of the loops in
   head_start.stet and handing_out.stet. What a pass or a round costs is only tested.
 
-These hold for every request to `allot_nested`, at any depth. The claims are on that function and in
+These hold for every request to `allot_nested`, at any depth. They're stated on that function and in
 nested/laws.stet, and nested/rules.stet defines their terms.
 
 - The top shares add up to the total, each group's share is the sum of its members', and every
@@ -235,12 +240,13 @@ nested/laws.stet, and nested/rules.stet defines their terms.
 - `allot_nested` always ends, and never overflows, panics or runs out of stack, as long as memory
   lasts.
 
-These hold for every request with a threshold, with or without groups. The claims are on the two
+These hold for every request with a threshold, with or without groups. They're stated on the two
 functions and in threshold/laws.stet, and threshold/rules.stet defines their terms.
 
 - Who is under the threshold is decided in exact arithmetic, against the sum of all the top weights.
-- An entry that's under it gets just its working minimum. The other top entries get exactly the
-  one-at-a-time answer, and so does each list below the top.
+- An entry that's under it gets just its working minimum, which is 0 unless it or a member has a
+  minimum. The other top entries get exactly the one-at-a-time answer, and so does each list below
+  the top.
 - The shares add up at every level, and every claimant and group is within its own limits.
 - With a threshold of 0, a request is met just when it would be with none, and gets the same shares.
 - Raising the total never shrinks the share of any claimant or group, if nothing else changes.
@@ -252,8 +258,8 @@ functions and in threshold/laws.stet, and threshold/rules.stet defines their ter
 These are proved just for `allot_with_threshold`, which has no groups:
 
 - Nobody who reaches the threshold gets less than they would without it.
-- Nobody gets less than a lighter claimant, and gaining weight never shrinks a claimant's own share,
-  both on the same terms as for `allot`.
+- Nobody gets less than a lighter rival, with the same exceptions as for `allot`.
+- Gaining weight never shrinks a claimant's own share, if nothing else changes.
 - If those who reach it can have exactly proportional shares of the rest, whole and within their
   limits, they're the ones given.
 
