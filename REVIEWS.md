@@ -34,3 +34,37 @@ The shares here are by D'Hondt, at 5/100. The first two are NOTES.md's open ques
    and 3.6 to 4.8 at 1/1,000,000, in five runs. One run as a list of entries took 2.5 and 4.4.
    README.md said about a tenth or less. The other inputs with a large total added at most about
    15%, and 5/100 over skewed weights halved the time.
+
+## 2027-01-06, a second look (752c1b0)
+
+**No bug found.** This review tried what the one above didn't, from programs that import the
+package:
+
+- Upgrading from before thresholds (87f7cbb). That version's two relying programs still prove, and
+  a program under `must not panic` still releases. `allot` and `allot_nested` run the same number of
+  instructions as they did, to within 0.1%.
+- `stet release` of the package and of a program that uses a threshold, and `stet prove deps`.
+- 30,000 requests built from a known answer, in which two claims to the last unit tie exactly or
+  miss by a weight of 1. They cover all five methods, with weights up to 2^63 - 1, in a pool or
+  beside a threshold that one of the two just reaches. All were right natively, from four threads at
+  once, and when built as JavaScript and as Wasm.
+- Matching and printing both types of refusal in one `catch`, and letting one end the program.
+- A fault at the bottom of a million nested groups, on a thread with a 256 KB stack, and of 100,000
+  in JavaScript and Wasm. Each was refused and printed in under a second.
+- Repeated calls with 5 to 5,000 claimants. A threshold usually cost nothing that could be told from
+  noise. At worst it doubled a call of 10 microseconds.
+
+### For the owner to decide
+
+These follow the four above. README.md allows each of them, but they could hurt a user.
+
+5. **A party with no votes can be seated through a pool.** By D'Hondt at 5/100, 10 seats for 50,
+   pool [50 (maximum 2), 0] give 5, 5 [2, 3]. Standing apart, the three get 8, 2, 0.
+6. **Pooling can cost allies a seat.** By Sainte-Laguë, 10 seats for 88, 6, 6 give 8, 1, 1, but for
+   88, pool [6, 6] they give 9, 1 [1, 0]. README.md shows such a loss only for first units under
+   Adams, and a threshold gives small parties a reason to pool.
+7. **A refusal's sum may not be a total that can be met.** By D'Hondt at 5/100, 10 units for
+   96 (maximum 5), 4 (maximum 3) are refused because "the maximums add up to 8". A scheduler that
+   then asks for 8 is refused again, because "the threshold leaves room for only 5".
+8. **`==` on very deep entries can end the program,** as README.md warns. It did for a ladder of a
+   million groups under `stet run`, but not after `stet build`, nor for 100,000 groups.
