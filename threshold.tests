@@ -153,3 +153,54 @@ test "a group under the threshold is still refused if its members can't meet its
   cramped = pool([one(1, minimum: 2)], maximum: 1)
   expect answer(5, [one(100), cramped], :dhondt) fails :faulty_entry([1], :members_need_more(2))
 }
+
+test "a pool under the threshold is seated by its members' minimums, while a larger party isn't" {
+  allies = pool([one(2, minimum: 1), one(2, minimum: 1)])
+  expect answer(10, [one(90), one(6), allies], :dhondt) == "8, 0, 2 [1, 1]"
+}
+
+test "gaining weight can get a request refused, by pushing out the only rival with room" {
+  expect answer(10, [one(95, maximum: 8), one(5)], :dhondt) == "8, 2"
+  heavier: List<Entry> = [one(96, maximum: 8), one(5)]
+  expect answer(10, heavier, :dhondt) fails :threshold_leaves_too_little_room(8)
+}
+
+test "an entry that can take nothing still counts toward the threshold's sum" {
+  expect answer(20, [one(90), one(5)], :dhondt) == "19, 1"
+  expect answer(20, [one(90), one(5), group(10, [])], :dhondt) == "20, 0, 0"
+}
+
+test "a line of others counts as one party, and a maximum of 0 keeps it in the sum with no seats" {
+  named: List<Entry> = [one(600), one(292), one(48)]
+  expect answer(20, named + [one(60)], :dhondt) == "13, 6, 0, 1"
+  expect answer(20, named + [one(60, maximum: 0)], :dhondt) == "14, 6, 0, 0"
+  expect answer(20, named, :dhondt) == "13, 6, 1"
+}
+
+test "a pool can seat a party with no votes" {
+  allies: List<Entry> = [one(50, maximum: 2), one(0)]
+  expect answer(10, [one(50), pool(allies)], :dhondt) == "5, 5 [2, 3]"
+  expect answer(10, [one(50)] + allies, :dhondt) == "8, 2, 0"
+}
+
+test "pooling can cost allies a seat under Sainte-Laguë, with or without a threshold" {
+  apart: List<Entry> = [one(88), one(6), one(6)]
+  pooled: List<Entry> = [one(88), pool([one(6), one(6)])]
+  expect answer(10, apart, :sainte_lague) == "8, 1, 1"
+  expect answer(10, pooled, :sainte_lague) == "9, 1 [1, 0]"
+  expect written(allot_nested(10, apart, :sainte_lague)) == "8, 1, 1"
+  expect written(allot_nested(10, pooled, :sainte_lague)) == "9, 1 [1, 0]"
+}
+
+test "the sum of the maximums may still be more than the threshold leaves room for" {
+  entries: List<Entry> = [one(96, maximum: 5), one(4, maximum: 3)]
+  expect answer(10, entries, :dhondt) fails :total_above_maximums(8)
+  expect answer(8, entries, :dhondt) fails :threshold_leaves_too_little_room(5)
+  expect answer(5, entries, :dhondt) == "5, 0"
+}
+
+test "rounding and overflow don't decide which pools reach the threshold" {
+  entries: List<Entry> = [pool([one(most - 1), one(1)]), one(most), pool([one(most - 2), one(1)])]
+  expect written(allot_nested_with_threshold(9, entries, :dean, fraction(1, 3)))
+    == "5 [4, 1], 4, 0 [0, 0]"
+}
