@@ -202,7 +202,7 @@ both are. That matters most with a threshold, since adding one can turn a reques
 one that's refused. So can gaining weight, since it may push out the only rival with room.
 
 These hold for every request to `allot` and every method. They're stated on `allot`, in laws.stet
-and in divisors.stet, and rules.stet defines their terms.
+and in proofs/divisors.stet, and rules.stet defines their terms.
 
 - The shares add up to the total, and each is within its claimant's limits.
 - They're exactly the one-at-a-time answer, with claims compared in exact arithmetic and ties going

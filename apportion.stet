@@ -2,7 +2,7 @@
 
 pub module
 
-part divisors, handing_out, head_start, laws, priority, refusing, rules
+part handing_out, head_start, laws, priority, refusing, rules
 part nested
 part nested/dividing
 part nested/figures
@@ -13,7 +13,7 @@ part nested/rules
 part threshold
 part threshold/laws
 part threshold/rules
-part proofs/bids, proofs/fairness, proofs/quotas, proofs/speed, proofs/strength
+part proofs/bids, proofs/divisors, proofs/fairness, proofs/quotas, proofs/speed, proofs/strength
 part proofs/lists, proofs/rows, proofs/sizes, proofs/thresholds
 
 import ./wide

@@ -5,7 +5,7 @@ part of apportion
 // A proof's numbers and lists have no limits, and code's do. Every request that a program can make
 // fits. Each law has to require that itself, or it isn't proved when an importer uses it.
 spec fn fits_in_code(total: Int, claimants: [Claimant]) -> Bool {
-  Int.min_value() <= total <= Int.max_value() and claimants.size <= 1 << 48
+  Int.min_value() <= total <= Int.max_value() and claimants.size <= max_list_size
 }
 
 // Raising the total never shrinks anyone's share.

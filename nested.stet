@@ -72,7 +72,7 @@ pub fn allot_nested(total: Int, entries: [Entry], method: Method) -> List<Share>
     fails NestedRefusal {
   // A request is refused just when it's malformed or its limits rule out the total. The reason
   // that's given is true, and is the first in a fixed order.
-  claim succeeds == can_all_be_met(total, entries)
+  claim succeeds == can_be_met_nested(total, entries)
   claim if fails reason { reason.is_true_of(total, entries) }
   claim if fails reason { reason.comes_first(total, entries) }
 

@@ -11,8 +11,8 @@ type Priority { numerator: wide.Factor, denominator: wide.Factor }
 
 // The strength of a claim to one more unit.
 fn Method.priority(self, weight: Count, held: Count) -> Priority {
-  claim result.numerator == top(self, weight, held)
-  claim result.denominator == bottom(self, weight, held)
+  claim result.numerator == numerator_of(self, weight, held)
+  claim result.denominator == denominator_of(self, weight, held)
 
   // Without this, a first unit could have the priority 0 / 0.
   if weight == 0 { return Priority { numerator: 0, denominator: 1 } }

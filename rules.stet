@@ -3,6 +3,9 @@
 
 part of apportion
 
+// The most items that Stet lets a list in code hold.
+const max_list_size = 1 << 48
+
 // Whether the claim of weight w, holding n units, is stronger than that of weight v, holding m.
 // Each line is w / divisor(n) > v / divisor(m), multiplied out.
 spec fn is_stronger(method: Method, w: Int, n: Int, v: Int, m: Int) -> Bool {

@@ -95,7 +95,7 @@ pub fn allot_nested_with_threshold(
   // or leaves too little room.
   claim succeeds
     == (threshold.is_well_formed()
-      and can_all_be_met(total, entries)
+      and can_be_met_nested(total, entries)
       and leaves_room_for(total, as_claimants(entries), threshold))
 
   // The reason that's given is true, and is the first in a fixed order.
@@ -109,7 +109,7 @@ pub fn allot_nested_with_threshold(
     reason.is_true_of(total, as_claimants(entries), threshold)
       and total >= 0
       and (reason == :malformed_threshold
-        or (threshold.is_well_formed() and can_all_be_met(total, entries)))
+        or (threshold.is_well_formed() and can_be_met_nested(total, entries)))
   }
 
   // The shares add up at every level and keep to their limits, and no top entry under the threshold

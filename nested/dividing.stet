@@ -38,7 +38,7 @@ fn divide_list(
   method: Method,
   entries: ProofOnly<List<Entry>>,
 ) -> List<Int> {
-  proved require are_figures_of(list, entries) and can_all_be_met(total, entries)
+  proved require are_figures_of(list, entries) and can_be_met_nested(total, entries)
   claim result == list_shares(total, entries, method)
 
   claimants = list_claimants(proof_only(total), list, entries)
@@ -52,7 +52,7 @@ fn list_claimants(
   entries: ProofOnly<List<Entry>>,
 ) -> List<Claimant> {
   proved require are_figures_of(list, entries)
-    and can_all_be_met(total, entries)
+    and can_be_met_nested(total, entries)
     and total < 1 << 63
   claim result == as_claimants(entries) and can_be_met(total, result)
 

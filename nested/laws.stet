@@ -4,7 +4,7 @@ part of apportion
 
 // As `fits_in_code` is for one list. Every request that a program can make fits.
 spec fn entries_fit_in_code(total: Int, entries: [Entry]) -> Bool {
-  Int.min_value() <= total <= Int.max_value() and entries.size <= 1 << 48
+  Int.min_value() <= total <= Int.max_value() and entries.size <= max_list_size
 }
 
 // Whether this share, and every one inside it, is at most its counterpart in `other`.
@@ -82,5 +82,5 @@ pub proof fn no_groups_change_nothing(
   }
 
   prove as_claimants(entries) == claimants
-  prove can_all_be_met(total, entries) == can_be_met(total, claimants)
+  prove can_be_met_nested(total, entries) == can_be_met(total, claimants)
 }

@@ -14,7 +14,7 @@ type Layout {
     and @starts[0] <= @rows.size
     and @starts[@rows.size] == @rows.size
   claim every row in 0..@rows.size { has_members_at(@rows, row, @starts[row], @starts[row + 1]) }
-  claim count_in(@rows[..@starts[0]]) == @rows.size and @rows.size <= 1 << 48
+  claim count_in(@rows[..@starts[0]]) == @rows.size and @rows.size <= max_list_size
   claim every row in @rows { entry_count(row) <= @rows.size }
 
 fn lay_out(entries: [Entry]) -> Layout {

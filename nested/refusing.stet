@@ -7,7 +7,7 @@ type Stage = own_numbers | members_sums
 
 fn check_nested_request(total: Int, layout: Layout, figures: [Figures]) fails NestedRefusal {
   proved require are_figures_of(figures, layout.rows)
-  claim succeeds == can_all_be_met(total, layout.top())
+  claim succeeds == can_be_met_nested(total, layout.top())
   claim if fails reason { reason.is_true_of(total, layout.top()) }
   claim if fails reason { reason.comes_first(total, layout.top()) }
 
@@ -93,7 +93,7 @@ fn mark_faults(stage: Stage, layout: Layout, figures: [Figures]) -> List<Bool> {
 }
 
 fn Entry.fault(self, stage: Stage, members: [Figures]) -> Fault? {
-  proved require are_figures_of(members, members_of(self)) and entry_count(self) <= 1 << 48
+  proved require are_figures_of(members, members_of(self)) and entry_count(self) <= max_list_size
   claim (result is not none) == is_faulty(self, stage)
   claim if result is some(fault) { fault.is_first_of(self, stage) }
 

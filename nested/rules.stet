@@ -168,7 +168,7 @@ spec fn are_clear(entries: [Entry], stage: Stage) -> Bool {
   every entry in entries { not holds_fault(entry, stage) }
 }
 
-spec fn can_all_be_met(total: Int, entries: [Entry]) -> Bool {
+spec fn can_be_met_nested(total: Int, entries: [Entry]) -> Bool {
   0 <= total
     and are_clear(entries, :own_numbers)
     and are_clear(entries, :members_sums)

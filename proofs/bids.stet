@@ -4,8 +4,8 @@ part of apportion
 
 spec fn Bid.is_for(self, claimant: Claimant, method: Method, held: Int) -> Bool {
   @is_full == (held >= claimant.ceiling())
-    and @priority.numerator == top(method, claimant.weight, held)
-    and @priority.denominator == bottom(method, claimant.weight, held)
+    and @priority.numerator == numerator_of(method, claimant.weight, held)
+    and @priority.denominator == denominator_of(method, claimant.weight, held)
 }
 
 spec fn are_bids_for(bids: [Bid], claimants: [Claimant], method: Method, shares: [Int]) -> Bool {

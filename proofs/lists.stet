@@ -28,7 +28,7 @@ proof fn sound_figures_are_well_formed(entry: Entry) {
 
 // The figures of a list that can meet a total lose nothing by being put in Claimants.
 proof fn figures_fit_claimants(total: Int, entries: [Entry]) {
-  require can_all_be_met(total, entries), total < 1 << 63
+  require can_be_met_nested(total, entries), total < 1 << 63
   claim every entry in entries {
     0 <= weight_of(entry) < 1 << 63
       and 0 <= working_minimum(entry) <= total
@@ -44,14 +44,14 @@ proof fn figures_fit_claimants(total: Int, entries: [Entry]) {
 }
 
 proof fn claimants_can_be_met(total: Int, entries: [Entry]) {
-  require can_all_be_met(total, entries), total < 1 << 63
+  require can_be_met_nested(total, entries), total < 1 << 63
   claim can_be_met(total, as_claimants(entries))
 
   figures_fit_claimants(total, entries)
 }
 
 proof fn list_is_met(total: Int, entries: [Entry], method: Method) {
-  require can_all_be_met(total, entries), total < 1 << 63
+  require can_be_met_nested(total, entries), total < 1 << 63
 
   spec units = list_shares(total, entries, method)
   claim units.sum() == total and every at in 0..entries.size { can_take(entries[at], units[at]) }
@@ -63,7 +63,7 @@ proof fn list_is_met(total: Int, entries: [Entry], method: Method) {
 
 proof fn members_can_be_met(entry: Entry, units: Int) {
   require can_take(entry, units), entry is :group(_)
-  claim can_all_be_met(units, members_of(entry))
+  claim can_be_met_nested(units, members_of(entry))
 }
 
 // Shares that follow the rule in each list add up, and keep to every entry's own limits.
@@ -82,7 +82,7 @@ proof fn divided_share_is_met(entry: Entry, share: Share, method: Method) {
 }
 
 proof fn divided_shares_are_met(total: Int, entries: [Entry], shares: [Share], method: Method) {
-  require can_all_be_met(total, entries),
+  require can_be_met_nested(total, entries),
     total < 1 << 63,
     are_divided(total, entries, shares, method)
   claim are_met_by(total, entries, shares)
@@ -122,5 +122,5 @@ proof fn met_share_is_allowed(entry: Entry, share: Share) {
 proof fn allowed_shares_can_be_met(total: Int, entries: [Entry], shares: [Share]) {
   require shares.size == entries.size, shares.sum(share => share.units) == total
   require every at in 0..entries.size { can_take(entries[at], shares[at].units) }
-  claim can_all_be_met(total, entries)
+  claim can_be_met_nested(total, entries)
 }

@@ -1,7 +1,10 @@
 // Shows that figures fit in an i128. Each is a sum of at most one Int for each entry, and there are
-// no more entries than the 2^48 rows that a list can hold.
+// no more entries than the rows that one list can hold.
 
 part of apportion
+
+// No figure is further from 0 than a full list of Ints can add up to. That's 2^111.
+const max_figure: i128 = max_list_size * (1 << 63)
 
 spec fn entry_count(entry: Entry) -> Int {
   claim result >= 1
@@ -48,10 +51,12 @@ spec fn Figures.magnitude(self) -> Int {
   )
 }
 
-spec fn can_add_up(list: [Figures]) -> Bool { list.sum(figures => figures.magnitude()) <= 1 << 111 }
+spec fn can_add_up(list: [Figures]) -> Bool {
+  list.sum(figures => figures.magnitude()) <= max_figure
+}
 
 proof fn figures_can_add_up(list: [Figures], entries: [Entry]) {
-  require are_figures_of(list, entries), count_in(entries) <= 1 << 48
+  require are_figures_of(list, entries), count_in(entries) <= max_list_size
   claim can_add_up(list)
   claim list.sum(figures => figures.magnitude()) <= count_in(entries) * (1 << 63)
 

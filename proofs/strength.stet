@@ -2,7 +2,8 @@
 
 part of apportion
 
-spec fn top(method: Method, w: Int, n: Int) -> Int {
+// The two parts of the fraction for the claim of weight w, holding n units.
+spec fn numerator_of(method: Method, w: Int, n: Int) -> Int {
   match method {
     :dhondt | :sainte_lague | :adams => w
     :huntington_hill => w * w
@@ -10,7 +11,7 @@ spec fn top(method: Method, w: Int, n: Int) -> Int {
   }
 }
 
-spec fn bottom(method: Method, w: Int, n: Int) -> Int {
+spec fn denominator_of(method: Method, w: Int, n: Int) -> Int {
   if w == 0 { return 1 }
   match method {
     :dhondt => n + 1
@@ -20,15 +21,19 @@ spec fn bottom(method: Method, w: Int, n: Int) -> Int {
   }
 }
 
-// Whether a / b > c / d. Of two infinite fractions, the one with the larger top is larger.
+// Whether a / b > c / d. Of two infinite fractions, the one with the larger numerator is larger.
 spec fn exceeds(a: Int, b: Int, c: Int, d: Int) -> Bool {
   if b == 0 and d == 0 { a > c } else { a * d > c * b }
 }
 
 proof fn fractions_compare_strengths(method: Method, w: Int, n: Int, v: Int, m: Int) {
   require w >= 0, n >= 0, v >= 0, m >= 0
-  claim is_stronger(method, w, n, v, m)
-    == exceeds(top(method, w, n), bottom(method, w, n), top(method, v, m), bottom(method, v, m))
+  claim is_stronger(method, w, n, v, m) == exceeds(
+    numerator_of(method, w, n),
+    denominator_of(method, w, n),
+    numerator_of(method, v, m),
+    denominator_of(method, v, m),
+  )
 }
 
 spec fn is_fraction(a: Int, b: Int) -> Bool { a >= 0 and b >= 0 and a + b > 0 }

@@ -8,7 +8,7 @@ proof fn held_shares_can_be_taken(
   threshold: Threshold,
   units: [Int],
 ) {
-  require can_all_be_met(total, entries), total < 1 << 63
+  require can_be_met_nested(total, entries), total < 1 << 63
   require units.sum() == total,
     are_within_limits(held_back(as_claimants(entries), threshold), units)
   claim every at in 0..entries.size { can_take(entries[at], units[at]) }
@@ -49,7 +49,7 @@ proof fn held_shares_show_room(
 }
 
 proof fn taken_shares_show_room(total: Int, entries: [Entry], threshold: Threshold, units: [Int]) {
-  require can_all_be_met(total, entries), total < 1 << 63
+  require can_be_met_nested(total, entries), total < 1 << 63
   require units.size == entries.size, units.sum() == total
   require every at in 0..entries.size { can_take(entries[at], units[at]) }
   require every at in 0..entries.size {

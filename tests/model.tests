@@ -19,14 +19,14 @@ fn squared_divisor(method: Method, held: Int) -> (Integer, Integer) {
 }
 
 fn is_stronger(method: Method, weight: Int, held: Int, other_weight: Int, other_held: Int) -> Bool {
-  (top, bottom) = squared_divisor(method, held)
-  (other_top, other_bottom) = squared_divisor(method, other_held)
-  if weight == 0 or other_weight == 0 or (top.is_zero() and other_top.is_zero()) {
+  (numerator, denominator) = squared_divisor(method, held)
+  (other_numerator, other_denominator) = squared_divisor(method, other_held)
+  if weight == 0 or other_weight == 0 or (numerator.is_zero() and other_numerator.is_zero()) {
     return weight > other_weight
   }
 
-  ours = Integer.from_int(weight).pow(2).mul(bottom).mul(other_top)
-  theirs = Integer.from_int(other_weight).pow(2).mul(other_bottom).mul(top)
+  ours = Integer.from_int(weight).pow(2).mul(denominator).mul(other_numerator)
+  theirs = Integer.from_int(other_weight).pow(2).mul(other_denominator).mul(numerator)
   ours.compare(theirs) > 0
 }
 

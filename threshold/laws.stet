@@ -36,7 +36,7 @@ pub proof fn zero_nested_threshold_changes_nothing(
     if allot_nested(total, entries, method) returns plain { shares == plain }
   }
 
-  if not can_all_be_met(total, entries) { return }
+  if not can_be_met_nested(total, entries) { return }
   claimants_can_be_met(total, entries)
   zero_holds_nobody_back(as_claimants(entries), threshold)
   if allot_nested_with_threshold(total, entries, method, threshold) returns shares {
