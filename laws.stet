@@ -2,12 +2,6 @@
 
 part of apportion
 
-// A proof's numbers and lists have no limits, and code's do. Every request that a program can make
-// fits. Each law has to require that itself, or it isn't proved when an importer uses it.
-spec fn fits_in_code(total: Int, claimants: [Claimant]) -> Bool {
-  Int.min_value() <= total <= Int.max_value() and claimants.size <= max_list_size
-}
-
 // Raising the total never shrinks anyone's share.
 pub proof fn no_share_shrinks(total: Int, larger: Int, claimants: [Claimant], method: Method) {
   require fits_in_code(total, claimants), fits_in_code(larger, claimants)
@@ -91,7 +85,7 @@ pub proof fn exact_proportions_are_kept(
   method: Method,
   exact: [Int],
 ) {
-  spec whole = claimants.sum(claimant => claimant.weight)
+  spec whole = sum_of_weights(claimants)
 
   require fits_in_code(total, claimants)
   require whole > 0, exact.sum() == total, are_within_limits(claimants, exact)

@@ -3,9 +3,6 @@
 
 part of apportion
 
-// The most items that Stet lets a list in code hold.
-const max_list_size = 1 << 48
-
 // Whether the claim of weight w, holding n units, is stronger than that of weight v, holding m.
 // Each line is w / divisor(n) > v / divisor(m), multiplied out.
 spec fn is_stronger(method: Method, w: Int, n: Int, v: Int, m: Int) -> Bool {
@@ -66,6 +63,12 @@ spec fn Claimant.is_well_formed(self) -> Bool {
   @weight >= 0 and @minimum >= 0 and @allows(@minimum)
 }
 
+spec fn are_well_formed(claimants: [Claimant]) -> Bool {
+  every claimant in claimants { claimant.is_well_formed() }
+}
+
+spec fn sum_of_weights(claimants: [Claimant]) -> Int { claimants.sum(claimant => claimant.weight) }
+
 spec fn sum_of_minimums(claimants: [Claimant]) -> Int {
   claimants.sum(claimant => claimant.minimum)
 }
@@ -79,7 +82,7 @@ spec fn are_all_capped(claimants: [Claimant]) -> Bool {
 }
 
 spec fn can_be_met(total: Int, claimants: [Claimant]) -> Bool {
-  (every claimant in claimants { claimant.is_well_formed() })
+  are_well_formed(claimants)
     and 0 <= total
     and sum_of_minimums(claimants) <= total
     and (not are_all_capped(claimants) or total <= sum_of_maximums(claimants))
@@ -117,4 +120,13 @@ spec fn Refusal.comes_first(self, total: Int, claimants: [Claimant]) -> Bool {
   every other: Refusal {
     if other.is_true_of(total, claimants) { other == self or @rank() < other.rank() }
   }
+}
+
+// The most items that Stet lets a list in code hold.
+const max_list_size = 1 << 48
+
+// A proof's numbers and lists have no limits, and code's do. Every request that a program can make
+// fits. Each law has to require that itself, or it isn't proved when an importer uses it.
+spec fn fits_in_code(total: Int, claimants: [Claimant]) -> Bool {
+  Int.min_value() <= total <= Int.max_value() and claimants.size <= max_list_size
 }

@@ -2,18 +2,6 @@
 
 part of apportion
 
-// As `fits_in_code` is for one list. Every request that a program can make fits.
-spec fn entries_fit_in_code(total: Int, entries: [Entry]) -> Bool {
-  Int.min_value() <= total <= Int.max_value() and entries.size <= max_list_size
-}
-
-// Whether this share, and every one inside it, is at most its counterpart in `other`.
-pub spec fn Share.is_at_most(self, other: Share) -> Bool {
-  @units <= other.units
-    and @members.size == other.members.size
-    and every at in 0..@members.size { @members[at].is_at_most(other.members[at]) }
-}
-
 // Raising the total never shrinks the share of any claimant or group.
 pub proof fn no_nested_share_shrinks(total: Int, larger: Int, entries: [Entry], method: Method) {
   require entries_fit_in_code(total, entries), entries_fit_in_code(larger, entries)
@@ -32,17 +20,6 @@ pub proof fn no_nested_share_shrinks(total: Int, larger: Int, entries: [Entry], 
       }
     }
   }
-}
-
-// Whether neither this entry nor any inside it has a negative number, or weighs more than an Int.
-pub spec fn Entry.is_well_formed(self) -> Bool {
-  0 <= weight_of(self) < 1 << 63
-    and own_minimum(self) >= 0
-    and if self is :group(group) {
-      every member in group.members { member.is_well_formed() }
-    } else {
-      true
-    }
 }
 
 // If any shares at all would meet a well-formed request, it isn't refused.

@@ -35,6 +35,9 @@ spec fn working_maximum(entry: Entry) -> Int? {
   }
 }
 
+// A list's weight, working minimum and working maximum are the sums of its entries'.
+spec fn weight_in(entries: [Entry]) -> Int { entries.sum(entry => weight_of(entry)) }
+
 spec fn needed_by(entries: [Entry]) -> Int { entries.sum(entry => working_minimum(entry)) }
 
 spec fn room_in(entries: [Entry]) -> Int? {
@@ -96,6 +99,13 @@ pub spec fn Entry.is_met_by(self, share: Share) -> Bool {
   }
 }
 
+// Whether this share, and every one inside it, is at most its counterpart in `other`.
+pub spec fn Share.is_at_most(self, other: Share) -> Bool {
+  @units <= other.units
+    and @members.size == other.members.size
+    and every at in 0..@members.size { @members[at].is_at_most(other.members[at]) }
+}
+
 spec fn own_minimum(entry: Entry) -> Int {
   match entry {
     :claimant(claimant) => claimant.minimum
@@ -108,6 +118,17 @@ spec fn own_maximum(entry: Entry) -> Int? {
     :claimant(claimant) => claimant.maximum
     :group(group) => group.maximum
   }
+}
+
+// Whether neither this entry nor any inside it has a negative number, or weighs more than an Int.
+pub spec fn Entry.is_well_formed(self) -> Bool {
+  0 <= weight_of(self) < 1 << 63
+    and own_minimum(self) >= 0
+    and if self is :group(group) {
+      every member in group.members { member.is_well_formed() }
+    } else {
+      true
+    }
 }
 
 spec fn is_pool(entry: Entry) -> Bool { entry is :group(group) and group.weight == :pooled }
@@ -226,4 +247,9 @@ spec fn NestedRefusal.comes_first(self, total: Int, entries: [Entry]) -> Bool {
     :total_above_maximums(_) =>
       no_entry_is_faulty and total >= needed_by(entries) and entries.size > 0
   }
+}
+
+// As `fits_in_code` is for one list. Every request that a program can make fits.
+spec fn entries_fit_in_code(total: Int, entries: [Entry]) -> Bool {
+  Int.min_value() <= total <= Int.max_value() and entries.size <= max_list_size
 }

@@ -22,10 +22,6 @@ spec fn is_fair(claimants: [Claimant], method: Method, shares: [Int]) -> Bool {
   }
 }
 
-spec fn are_well_formed(claimants: [Claimant]) -> Bool {
-  every claimant in claimants { claimant.is_well_formed() }
-}
-
 proof fn precedence_chains(
   claimants: [Claimant],
   method: Method,

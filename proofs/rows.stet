@@ -47,9 +47,7 @@ spec fn are_figures_of(list: [Figures], entries: [Entry]) -> Bool {
 }
 
 spec fn Figures.are_sums_of(self, entries: [Entry]) -> Bool {
-  @weight == entries.sum(entry => weight_of(entry))
-    and @minimum == needed_by(entries)
-    and @maximum == room_in(entries)
+  @weight == weight_in(entries) and @minimum == needed_by(entries) and @maximum == room_in(entries)
 }
 
 spec fn Fault.is_first_of(self, entry: Entry, stage: Stage) -> Bool {

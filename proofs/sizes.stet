@@ -37,7 +37,7 @@ proof fn figures_are_small(entry: Entry) {
 
 proof fn small_figures_have_small_sums(entries: [Entry]) {
   require every entry in entries { has_small_figures(entry) }
-  claim is_sum_of(count_in(entries), entries.sum(entry => weight_of(entry)))
+  claim is_sum_of(count_in(entries), weight_in(entries))
   claim is_sum_of(count_in(entries), needed_by(entries))
   claim is_sum_of(count_in(entries), entries.sum(entry => working_maximum(entry) else 0))
 

@@ -17,7 +17,7 @@ proof fn held_shares_can_be_taken(
   }
 
   figures_fit_claimants(total, entries)
-  prove sum_of_weights(as_claimants(entries)) == entries.sum(entry => weight_of(entry))
+  prove sum_of_weights(as_claimants(entries)) == weight_in(entries)
   no_share_exceeds_the_sum(as_claimants(entries), units)
 }
 
@@ -59,6 +59,6 @@ proof fn taken_shares_show_room(total: Int, entries: [Entry], threshold: Thresho
   claim leaves_room_for(total, as_claimants(entries), threshold)
 
   figures_fit_claimants(total, entries)
-  prove sum_of_weights(as_claimants(entries)) == entries.sum(entry => weight_of(entry))
+  prove sum_of_weights(as_claimants(entries)) == weight_in(entries)
   held_shares_show_room(total, as_claimants(entries), threshold, units)
 }

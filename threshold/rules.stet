@@ -18,8 +18,6 @@ pub spec fn is_under(claimants: [Claimant], at: Int, threshold: Threshold) -> Bo
     and threshold.is_missed_by(claimants[at].weight, sum_of_weights(claimants))
 }
 
-spec fn sum_of_weights(claimants: [Claimant]) -> Int { claimants.sum(claimant => claimant.weight) }
-
 // The same claimants, except that those under the threshold have no room past their minimum.
 spec fn held_back(claimants: [Claimant], threshold: Threshold) -> [Claimant] {
   whole = sum_of_weights(claimants)
@@ -53,8 +51,7 @@ spec fn ThresholdRefusal.is_true_of(
 
 // Whether the top entry at this index is under the threshold.
 pub spec fn entry_is_under(entries: [Entry], at: Int, threshold: Threshold) -> Bool {
-  0 <= at < entries.size
-    and threshold.is_missed_by(weight_of(entries[at]), entries.sum(entry => weight_of(entry)))
+  0 <= at < entries.size and threshold.is_missed_by(weight_of(entries[at]), weight_in(entries))
 }
 
 // As `are_divided`, with those under the threshold held back in the top list, and only there.
