@@ -90,7 +90,7 @@ pub fn allot_nested(total: Int, entries: [Entry], method: Method) -> List<Share>
   figures = measure(layout)
   check_nested_request(total, layout, figures)
   proof list_is_met(total, entries, method)
-  top = divide_list(total, figures[..entries.size], method, proof_only(entries))
+  top = divide_list(total, layout.top().of(figures), method, proof_only(entries))
   shares = nest(divide_rows(top, layout, figures, method), layout)
   proof divided_shares_are_met(total, entries, shares, method)
   shares

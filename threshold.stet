@@ -133,7 +133,7 @@ pub fn allot_nested_with_threshold(
   layout = lay_out(entries)
   figures = measure(layout)
   check_nested_request(total, layout, figures)
-  claimants = list_claimants(proof_only(total), figures[..entries.size], proof_only(entries))
+  claimants = list_claimants(proof_only(total), layout.top().of(figures), proof_only(entries))
   top = divide_with_threshold(total, claimants, method, threshold)
   proof held_shares_can_be_taken(total, entries, threshold, top)
   shares = nest(divide_rows(top, layout, figures, method), layout)

@@ -9,22 +9,22 @@ fn divide_rows(
   figures: [Figures],
   method: Method,
 ) -> List<Int> {
-  proved require are_figures_of(figures, layout.rows) and top.size == layout.starts[0]
+  proved require are_figures_of(figures, layout.rows) and top.size == layout.top_entries().size
   proved require every at in 0..top.size { can_take(layout.rows[at], top[at]) }
   claim result.size == layout.rows.size and layout.divides(result.size, result, method)
-  claim result[..layout.starts[0]] == top
+  claim result[..layout.top_entries().size] == top
 
   var units = top
   for row, entry in layout.rows {
     invariant units.size == layout.starts[row]
-      and layout.starts[0] <= units.size
+      and layout.top_entries().size <= units.size
       and layout.divides(row, units, method)
     invariant every at in 0..units.size { can_take(layout.rows[at], units[at]) }
 
     if entry is :group(_) {
       proof members_can_be_met(entry, units[row])
       proof list_is_met(units[row], members_of(entry), method)
-      members = figures[layout.starts[row]..layout.starts[row + 1]]
+      members = layout.members(row).of(figures)
       units.append(divide_list(units[row], members, method, proof_only(members_of(entry))))
     }
   }
@@ -70,7 +70,7 @@ fn list_claimants(
 // Gives the rows' units the shape of the request.
 fn nest(units: [Int], layout: Layout) -> List<Share> {
   proved require units.size == layout.rows.size
-  claim units_of(result) == units[..layout.starts[0]]
+  claim units_of(result) == units[..layout.top_entries().size]
   claim every method: Method {
     if layout.divides(units.size, units, method) {
       every row in 0..result.size { is_divided(layout.rows[row], result[row], method) }
@@ -89,7 +89,7 @@ fn nest(units: [Int], layout: Layout) -> List<Share> {
       }
     }
 
-    members = shares.split_off(layout.starts[row])
+    members = shares.split_off(layout.members(row).start)
     shares[row].members = members
   }
 

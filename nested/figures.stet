@@ -16,11 +16,9 @@ fn measure(layout: Layout) -> List<Figures> {
   for row in reverse 0..layout.rows.size {
     invariant every done in row..figures.size { figures[done].are_of(layout.rows[done]) }
 
-    proof figures_can_add_up(
-      figures[layout.starts[row]..layout.starts[row + 1]],
-      members_of(layout.rows[row]),
-    )
-    sums = add_up(figures[layout.starts[row]..layout.starts[row + 1]])
+    members = layout.members(row).of(figures)
+    proof figures_can_add_up(members, members_of(layout.rows[row]))
+    sums = add_up(members)
     figures[row] = layout.rows[row].figures(sums)
   }
 

@@ -18,7 +18,7 @@ type Layout {
   claim every row in @rows { entry_count(row) <= @rows.size }
 
 fn lay_out(entries: [Entry]) -> Layout {
-  claim result.top() == entries
+  claim result.top_entries() == entries
 
   var rows = List<read Entry>()
   for entry in entries { rows.push(entry) }
@@ -35,4 +35,22 @@ fn lay_out(entries: [Entry]) -> Layout {
   }
 
   Layout { rows, starts }
+}
+
+// The rows of one list, from `start` up to but not including `end`.
+type Span { start: Size, end: Size }
+
+fn Layout.top(self) -> Span { Span { start: 0, end: @starts[0] } }
+
+fn Layout.members(self, row: Size) -> Span {
+  proved require row < @rows.size
+
+  Span { start: @starts[row], end: @starts[row + 1] }
+}
+
+// This list's part of a column, which has an item for each row, such as the row's figures.
+fn Span.of<T>(self, column: [T]) -> [T] {
+  proved require @start <= @end <= column.size
+
+  column[@start..@end]
 }

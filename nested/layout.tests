@@ -8,6 +8,16 @@ test "the top entries come first, and then each row's members in turn" {
   expect layout.starts == [4, 6, 6, 6, 7, 8, 8, 8, 8]
 }
 
+test "a span picks one list's items out of a column" {
+  entries: List<Entry> = [pool([one(2), one(3)]), one(1), pool([one(4)])]
+  layout = lay_out(entries)
+  weights = [5, 1, 4, 2, 3, 4]
+  expect layout.top().of(weights) == [5, 1, 4]
+  expect layout.members(0).of(weights) == [2, 3]
+  expect layout.members(1).of(weights).is_empty()
+  expect layout.members(2).of(weights) == [4]
+}
+
 test "no entries make no rows" {
   layout = lay_out([])
   expect layout.rows.is_empty() and layout.starts == [0]

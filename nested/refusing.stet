@@ -7,33 +7,34 @@ type Stage = own_numbers | members_sums
 
 fn check_nested_request(total: Int, layout: Layout, figures: [Figures]) fails NestedRefusal {
   proved require are_figures_of(figures, layout.rows)
-  claim succeeds == can_be_met_nested(total, layout.top())
-  claim if fails reason { reason.is_true_of(total, layout.top()) }
-  claim if fails reason { reason.comes_first(total, layout.top()) }
+  claim succeeds == can_be_met_nested(total, layout.top_entries())
+  claim if fails reason { reason.is_true_of(total, layout.top_entries()) }
+  claim if fails reason { reason.comes_first(total, layout.top_entries()) }
 
   if total < 0 { fail :negative_total }
   check_entries(:own_numbers, layout, figures)
   check_entries(:members_sums, layout, figures)
 
-  proof figures_can_add_up(figures[..layout.starts[0]], layout.top())
-  prove every entry in layout.top() { (working_maximum(entry) else 0) >= 0 } by {
+  top = layout.top().of(figures)
+  proof figures_can_add_up(top, layout.top_entries())
+  prove every entry in layout.top_entries() { (working_maximum(entry) else 0) >= 0 } by {
     sound_figures_are_well_formed(entry)
   }
 
-  sums = add_up(figures[..layout.starts[0]])
+  sums = add_up(top)
   if total < sums.minimum { fail :total_below_minimums(sums.minimum) }
-  if total > 0 and layout.starts[0] == 0 { fail :no_claimants }
+  if total > 0 and top.is_empty() { fail :no_claimants }
   if sums.maximum is some(room) and total > room { fail :total_above_maximums(Int(room)) }
 }
 
 // Fails with the first fault of this stage, if there is one.
 fn check_entries(stage: Stage, layout: Layout, figures: [Figures]) fails NestedRefusal {
   proved require are_figures_of(figures, layout.rows)
-  claim succeeds == are_clear(layout.top(), stage)
+  claim succeeds == are_clear(layout.top_entries(), stage)
   claim if fails reason {
     reason is :faulty_entry(place, fault)
-      and place == first_faulty(layout.top(), stage)
-      and entry_at(layout.top(), place) is some(entry)
+      and place == first_faulty(layout.top_entries(), stage)
+      and entry_at(layout.top_entries(), place) is some(entry)
       and fault.is_first_of(entry, stage)
   }
 
@@ -42,16 +43,16 @@ fn check_entries(stage: Stage, layout: Layout, figures: [Figures]) fails NestedR
   // Go down through the first entry of each list that holds a fault. The first faulty entry on the
   // way is the first in the request if groups come before their members, and otherwise the last is.
   var place = List<Size>(), found: Fault? = none
-  var start: Size = 0, end = layout.starts[0]
-  while marks[start..end].find(true) is some(index) {
-    spec list = layout.rows[start..end]
+  var span = layout.top()
+  while span.of(marks).find(true) is some(index) {
+    spec list = layout.rows[span.start..span.end]
 
-    invariant start <= end <= layout.rows.size
-    invariant first_faulty(layout.top(), stage) == place + first_faulty(list, stage)
+    invariant span.start <= span.end <= layout.rows.size
+    invariant first_faulty(layout.top_entries(), stage) == place + first_faulty(list, stage)
     invariant if place.is_empty() {
-      list == layout.top() and found is none
+      list == layout.top_entries() and found is none
     } else {
-      entry_at(layout.top(), place) is some(entry)
+      entry_at(layout.top_entries(), place) is some(entry)
         and list == members_of(entry)
         and if found is some(fault) {
           fault.is_first_of(entry, stage)
@@ -60,13 +61,13 @@ fn check_entries(stage: Stage, layout: Layout, figures: [Figures]) fails NestedR
         }
     }
 
-    invariant place.is_empty() or not are_clear(layout.top(), stage)
-    decreases layout.rows.size - start
+    invariant place.is_empty() or not are_clear(layout.top_entries(), stage)
+    decreases layout.rows.size - span.start
 
     place.push(index)
-    row = start + index
-    (start, end) = (layout.starts[row], layout.starts[row + 1])
-    found = layout.rows[row].fault(stage, figures[start..end])
+    row = span.start + index
+    span = layout.members(row)
+    found = layout.rows[row].fault(stage, span.of(figures))
     if found is not none and stage == :own_numbers { break }
   }
 
@@ -84,9 +85,9 @@ fn mark_faults(stage: Stage, layout: Layout, figures: [Figures]) -> List<Bool> {
     invariant marks.size == layout.rows.size
     invariant every done in row..marks.size { marks[done] == holds_fault(layout.rows[done], stage) }
 
-    (start, end) = (layout.starts[row], layout.starts[row + 1])
+    members = layout.members(row)
     marks[row] =
-      marks[start..end].has(true) or layout.rows[row].fault(stage, figures[start..end]) is not none
+      members.of(marks).has(true) or layout.rows[row].fault(stage, members.of(figures)) is not none
   }
 
   marks

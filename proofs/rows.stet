@@ -2,7 +2,7 @@
 
 part of apportion
 
-spec fn Layout.top(self) -> [Entry] { @rows[..@starts[0]] }
+spec fn Layout.top_entries(self) -> [Entry] { @rows[..@starts[0]] }
 
 spec fn has_members_at(rows: [Entry], row: Int, start: Int, end: Int) -> Bool {
   0 <= row < start <= end <= rows.size and rows[start..end] == members_of(rows[row])
