@@ -86,14 +86,10 @@ pub fn allot_nested(total: Int, entries: [Entry], method: Method) -> List<Share>
   claim never panics
   claim terminates
 
-  layout = lay_out(entries)
-  figures = measure(layout)
-  check_nested_request(total, layout, figures)
+  request = check_nested_request(total, entries)
+  top = divide_list(total, request.top_claimants(), method)
   proof list_is_met(total, entries, method)
-  top = divide_list(total, layout.top().of(figures), method, proof_only(entries))
-  shares = nest(divide_rows(top, layout, figures, method), layout)
-  proof divided_shares_are_met(total, entries, shares, method)
-  shares
+  request.divide_below(top, method)
 }
 
 fn Entry.members(self) -> [Entry] {

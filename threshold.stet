@@ -130,18 +130,10 @@ pub fn allot_nested_with_threshold(
 
   if total < 0 { fail NestedRefusal.negative_total }
   check_threshold(threshold)
-  layout = lay_out(entries)
-  figures = measure(layout)
-  check_nested_request(total, layout, figures)
-  claimants = list_claimants(proof_only(total), layout.top().of(figures), proof_only(entries))
-  top = divide_with_threshold(total, claimants, method, threshold)
+  request = check_nested_request(total, entries)
+  top = divide_with_threshold(total, request.top_claimants(), method, threshold)
   proof held_shares_can_be_taken(total, entries, threshold, top)
-  shares = nest(divide_rows(top, layout, figures, method), layout)
-  prove every at in 0..entries.size { entries[at].is_met_by(shares[at]) } by {
-    divided_share_is_met(entries[at], shares[at], method)
-  }
-
-  shares
+  request.divide_below(top, method)
 }
 
 fn check_threshold(threshold: Threshold) fails ThresholdRefusal {

@@ -2,6 +2,27 @@
 
 part of apportion
 
+// Each top entry as one claimant.
+fn CheckedRequest.top_claimants(self) -> List<Claimant> {
+  claim result == as_claimants(@layout.top_entries()) and can_be_met(@total, result)
+
+  list_claimants(@layout.top().of(@figures), proof_only(@layout.top_entries()), proof_only(@total))
+}
+
+// Returns the whole answer, given the top entries' units.
+fn CheckedRequest.divide_below(self, take top: List<Int>, method: Method) -> List<Share> {
+  spec entries = @layout.top_entries()
+
+  proved require top.size == entries.size and top.sum() == @total
+  proved require every at in 0..top.size { can_take(entries[at], top[at]) }
+  claim units_of(result) == top and are_divided_below(entries, result, method)
+  claim are_met_by(@total, entries, result)
+
+  shares = nest(divide_rows(top, @layout, @figures, method), @layout)
+  proof divided_shares_are_met(@total, entries, shares, method)
+  shares
+}
+
 // Returns each row's units, given those of the top rows.
 fn divide_rows(
   take top: List<Int>,
@@ -25,31 +46,30 @@ fn divide_rows(
       proof members_can_be_met(entry, units[row])
       proof list_is_met(units[row], members_of(entry), method)
       members = layout.members(row).of(figures)
-      units.append(divide_list(units[row], members, method, proof_only(members_of(entry))))
+      claimants = list_claimants(members, proof_only(members_of(entry)), proof_only(units[row]))
+      units.append(divide_list(units[row], claimants, method))
     }
   }
 
   units
 }
 
-fn divide_list(
-  total: Int,
-  list: [Figures],
-  method: Method,
-  entries: ProofOnly<List<Entry>>,
-) -> List<Int> {
-  proved require are_figures_of(list, entries) and can_be_met_nested(total, entries)
-  claim result == list_shares(total, entries, method)
+fn divide_list(total: Int, claimants: [Claimant], method: Method) -> List<Int> {
+  proved require can_be_met(total, claimants)
+  claim result == one_at_a_time(total, claimants, method)
 
-  claimants = list_claimants(proof_only(total), list, entries)
   allot(total, claimants, method) catch _ { panic("a share within working limits can be divided") }
 }
 
-// Each entry as one claimant. The figures fit in Ints, since the list can meet `total`.
+// Each entry of a list as one claimant.
+//
+// The code needs only the figures, but can't tell from them that they fit in Ints. That follows
+// from their being the figures of `entries`, which can meet `total`. So those two are passed for
+// the proof alone, and are never worked out.
 fn list_claimants(
-  total: ProofOnly<Int>,
   list: [Figures],
   entries: ProofOnly<List<Entry>>,
+  total: ProofOnly<Int>,
 ) -> List<Claimant> {
   proved require are_figures_of(list, entries)
     and can_be_met_nested(total, entries)

@@ -5,19 +5,28 @@ part of apportion
 // Faults are looked for in two stages, each of which covers the whole request.
 type Stage = own_numbers | members_sums
 
-fn check_nested_request(total: Int, layout: Layout, figures: [Figures]) fails NestedRefusal {
-  proved require are_figures_of(figures, layout.rows)
-  claim succeeds == can_be_met_nested(total, layout.top_entries())
-  claim if fails reason { reason.is_true_of(total, layout.top_entries()) }
-  claim if fails reason { reason.comes_first(total, layout.top_entries()) }
+// A request that can be met, with the layout and figures that were worked out to check it.
+type CheckedRequest { total: Int, layout: Layout, figures: List<Figures> }
+  claim are_figures_of(@figures, @layout.rows)
+  claim can_be_met_nested(@total, @layout.top_entries())
+
+fn check_nested_request(total: Int, entries: [Entry]) -> CheckedRequest fails NestedRefusal {
+  claim succeeds == can_be_met_nested(total, entries)
+  claim if fails reason { reason.is_true_of(total, entries) }
+  claim if fails reason { reason.comes_first(total, entries) }
+  claim if succeeds {
+    result.total == total and result.layout.top_entries() == entries
+  }
 
   if total < 0 { fail :negative_total }
+  layout = lay_out(entries)
+  figures = measure(layout)
   check_entries(:own_numbers, layout, figures)
   check_entries(:members_sums, layout, figures)
 
   top = layout.top().of(figures)
-  proof figures_can_add_up(top, layout.top_entries())
-  prove every entry in layout.top_entries() { (working_maximum(entry) else 0) >= 0 } by {
+  proof figures_can_add_up(top, entries)
+  prove every entry in entries { (working_maximum(entry) else 0) >= 0 } by {
     sound_figures_are_well_formed(entry)
   }
 
@@ -25,6 +34,7 @@ fn check_nested_request(total: Int, layout: Layout, figures: [Figures]) fails Ne
   if total < sums.minimum { fail :total_below_minimums(sums.minimum) }
   if total > 0 and top.is_empty() { fail :no_claimants }
   if sums.maximum is some(room) and total > room { fail :total_above_maximums(Int(room)) }
+  CheckedRequest { total, layout, figures }
 }
 
 // Fails with the first fault of this stage, if there is one.

@@ -3,8 +3,7 @@ import /tests/entries { chain, group, one, pool }
 const most = Int.max_value()
 
 fn refusal_of(total: Int, entries: [Entry]) -> NestedRefusal? {
-  layout = lay_out(entries)
-  check_nested_request(total, layout, measure(layout)) catch refusal { return refusal }
+  _ = check_nested_request(total, entries) catch refusal { return refusal }
   none
 }
 

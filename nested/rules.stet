@@ -70,6 +70,12 @@ spec fn units_of(shares: [Share]) -> [Int] { shares.map(share => share.units) }
 // Whether the top list, and every list below it, has the one-at-a-time answer.
 spec fn are_divided(total: Int, entries: [Entry], shares: [Share], method: Method) -> Bool {
   units_of(shares) == list_shares(total, entries, method)
+    and are_divided_below(entries, shares, method)
+}
+
+// Whether every list below the top has the one-at-a-time answer, whatever the top entries got.
+spec fn are_divided_below(entries: [Entry], shares: [Share], method: Method) -> Bool {
+  shares.size == entries.size
     and every at in 0..entries.size { is_divided(entries[at], shares[at], method) }
 }
 

@@ -82,12 +82,10 @@ proof fn divided_share_is_met(entry: Entry, share: Share, method: Method) {
 }
 
 proof fn divided_shares_are_met(total: Int, entries: [Entry], shares: [Share], method: Method) {
-  require can_be_met_nested(total, entries),
-    total < 1 << 63,
-    are_divided(total, entries, shares, method)
+  require are_divided_below(entries, shares, method), units_of(shares).sum() == total
+  require every at in 0..entries.size { can_take(entries[at], shares[at].units) }
   claim are_met_by(total, entries, shares)
 
-  list_is_met(total, entries, method)
   prove every at in 0..entries.size { entries[at].is_met_by(shares[at]) } by {
     divided_share_is_met(entries[at], shares[at], method)
   }

@@ -63,5 +63,5 @@ spec fn are_divided_with(
   method: Method,
 ) -> Bool {
   units_of(shares) == one_at_a_time(total, held_back(as_claimants(entries), threshold), method)
-    and every at in 0..entries.size { is_divided(entries[at], shares[at], method) }
+    and are_divided_below(entries, shares, method)
 }
