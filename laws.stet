@@ -35,11 +35,7 @@ pub proof fn nobody_is_overtaken(
     shares[i] >= shares[j] or claimants[i].maximum == shares[i] or shares[j] == claimants[j].minimum
   }
 
-  if not can_be_met(total, claimants) { return }
-  one_at_a_time_is_fair(total, claimants, method)
-  answer = one_at_a_time(total, claimants, method)
-  if answer[i] >= answer[j] { return }
-  precedence_widens(claimants, method, i, answer[i], j, answer[i], answer[i], answer[j] - 1)
+  if can_be_met(total, claimants) { one_at_a_time_keeps_order(total, claimants, method, i, j) }
 }
 
 // A weight of 0 gets nothing past its minimum while anyone with weight could take more.
@@ -93,23 +89,8 @@ pub proof fn exact_proportions_are_kept(
 
   claim if allot(total, claimants, method) returns shares { shares == exact }
 
-  if not can_be_met(total, claimants) { return }
-  one_at_a_time_is_fair(total, claimants, method)
-  answer = one_at_a_time(total, claimants, method)
-  prove every i in 0..claimants.size { answer[i] >= exact[i] } by {
-    if answer[i] < exact[i] {
-      j = someone_gains(exact, answer, i)
-      proportional_lead_is_stronger(
-        method,
-        total,
-        whole,
-        claimants[i].weight,
-        exact[i],
-        claimants[j].weight,
-        exact[j],
-      )
-      precedence_widens(claimants, method, j, answer[j] - 1, i, answer[i], exact[j], exact[i] - 1)
-    }
+  if can_be_met(total, claimants) {
+    one_at_a_time_keeps_proportions(total, claimants, method, exact, total, whole)
   }
 }
 

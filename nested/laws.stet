@@ -14,10 +14,7 @@ pub proof fn no_nested_share_shrinks(total: Int, larger: Int, entries: [Entry], 
 
   if allot_nested(total, entries, method) returns shares {
     if allot_nested(larger, entries, method) returns later {
-      one_at_a_time_only_adds(total, larger, as_claimants(entries), method)
-      prove every at in 0..entries.size { shares[at].is_at_most(later[at]) } by {
-        divided_share_only_grows(entries[at], shares[at], later[at], method)
-      }
+      divided_shares_only_grow(total, larger, as_claimants(entries), entries, shares, later, method)
     }
   }
 }
@@ -34,11 +31,7 @@ pub proof fn no_needless_nested_refusal(
   require are_met_by(total, entries, shares)
   claim allot_nested(total, entries, method) succeeds
 
-  prove every at in 0..entries.size { can_take(entries[at], shares[at].units) } by {
-    met_share_is_allowed(entries[at], shares[at])
-  }
-
-  allowed_shares_can_be_met(total, entries, shares)
+  met_shares_are_allowed(total, entries, shares)
 }
 
 // A request with no groups is met just when `allot` would meet it, and gets the same shares.

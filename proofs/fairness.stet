@@ -144,6 +144,60 @@ proof fn one_at_a_time_only_adds(total: Int, larger: Int, claimants: [Claimant],
   }
 }
 
+proof fn one_at_a_time_keeps_order(
+  total: Int,
+  claimants: [Claimant],
+  method: Method,
+  i: Int,
+  j: Int,
+) {
+  require can_be_met(total, claimants), 0 <= i < claimants.size, 0 <= j < claimants.size
+
+  spec (w, v) = (claimants[i].weight, claimants[j].weight)
+
+  require w > v or (w == v and i < j)
+
+  spec shares = one_at_a_time(total, claimants, method)
+  claim shares[i] >= shares[j]
+    or claimants[i].maximum == shares[i]
+    or shares[j] == claimants[j].minimum
+
+  one_at_a_time_is_fair(total, claimants, method)
+  if shares[i] >= shares[j] { return }
+  precedence_widens(claimants, method, i, shares[i], j, shares[i], shares[i], shares[j] - 1)
+}
+
+// If shares give exactly `units` for every `weight`, they're the one-at-a-time answer. A claimant
+// whose limits allow just one share needn't be in proportion.
+proof fn one_at_a_time_keeps_proportions(
+  total: Int,
+  claimants: [Claimant],
+  method: Method,
+  exact: [Int],
+  units: Int,
+  weight: Int,
+) {
+  require can_be_met(total, claimants)
+  require weight > 0, exact.sum() == total, are_within_limits(claimants, exact)
+  require every at in 0..claimants.size {
+    claimants[at].maximum == claimants[at].minimum
+      or exact[at] * weight == units * claimants[at].weight
+  }
+
+  spec shares = one_at_a_time(total, claimants, method)
+  claim shares == exact
+
+  one_at_a_time_is_fair(total, claimants, method)
+  prove every i in 0..claimants.size { shares[i] >= exact[i] } by {
+    if shares[i] < exact[i] {
+      j = someone_gains(exact, shares, i)
+      (w, v) = (claimants[i].weight, claimants[j].weight)
+      proportional_lead_is_stronger(method, units, weight, w, exact[i], v, exact[j])
+      precedence_widens(claimants, method, j, shares[j] - 1, i, shares[i], exact[j], exact[i] - 1)
+    }
+  }
+}
+
 // If the same total is shared in another way that gives claimant i less, this one gets more.
 spec fn someone_gains(before: [Int], after: [Int], i: Int) -> Int {
   require before.size == after.size,

@@ -104,6 +104,28 @@ proof fn divided_share_only_grows(entry: Entry, share: Share, later: Share, meth
   }
 }
 
+// The top list is divided as the claimants in `top`, whose limits may be tighter than the entries'.
+proof fn divided_shares_only_grow(
+  total: Int,
+  larger: Int,
+  top: [Claimant],
+  entries: [Entry],
+  shares: [Share],
+  later: [Share],
+  method: Method,
+) {
+  require total <= larger
+  require units_of(shares) == one_at_a_time(total, top, method)
+  require units_of(later) == one_at_a_time(larger, top, method)
+  require are_divided_below(entries, shares, method), are_divided_below(entries, later, method)
+  claim every at in 0..entries.size { shares[at].is_at_most(later[at]) }
+
+  one_at_a_time_only_adds(total, larger, top, method)
+  prove every at in 0..entries.size { shares[at].is_at_most(later[at]) } by {
+    divided_share_only_grows(entries[at], shares[at], later[at], method)
+  }
+}
+
 // Working limits rule out no share that keeps to every entry's own limits.
 proof fn met_share_is_allowed(entry: Entry, share: Share) {
   require entry.is_well_formed(), entry.is_met_by(share)
@@ -117,8 +139,13 @@ proof fn met_share_is_allowed(entry: Entry, share: Share) {
   }
 }
 
-proof fn allowed_shares_can_be_met(total: Int, entries: [Entry], shares: [Share]) {
-  require shares.size == entries.size, shares.sum(share => share.units) == total
-  require every at in 0..entries.size { can_take(entries[at], shares[at].units) }
+proof fn met_shares_are_allowed(total: Int, entries: [Entry], shares: [Share]) {
+  require every entry in entries { entry.is_well_formed() }
+  require are_met_by(total, entries, shares), total < 1 << 63
+  claim every at in 0..entries.size { can_take(entries[at], shares[at].units) }
   claim can_be_met_nested(total, entries)
+
+  prove every at in 0..entries.size { can_take(entries[at], shares[at].units) } by {
+    met_share_is_allowed(entries[at], shares[at])
+  }
 }

@@ -1,4 +1,6 @@
 // What a threshold must never do to a claimant or a caller, stated without any method's arithmetic.
+// Where a law has a plain counterpart, both rest on one lemma, which is used here on the claimants
+// as `held_back` gives them.
 
 part of apportion
 
@@ -85,10 +87,8 @@ pub proof fn no_nested_share_shrinks_with_threshold(
 
   if allot_nested_with_threshold(total, entries, method, threshold) returns shares {
     if allot_nested_with_threshold(larger, entries, method, threshold) returns later {
-      one_at_a_time_only_adds(total, larger, held_back(as_claimants(entries), threshold), method)
-      prove every at in 0..entries.size { shares[at].is_at_most(later[at]) } by {
-        divided_share_only_grows(entries[at], shares[at], later[at], method)
-      }
+      held = held_back(as_claimants(entries), threshold)
+      divided_shares_only_grow(total, larger, held, entries, shares, later, method)
     }
   }
 }
@@ -177,11 +177,7 @@ pub proof fn nobody_is_overtaken_with_threshold(
   // Whoever is as heavy as one who reaches the threshold reaches it too.
   prove not is_under(claimants, i, threshold)
   held = held_back(claimants, threshold)
-  if not can_be_met(total, held) { return }
-  one_at_a_time_is_fair(total, held, method)
-  answer = one_at_a_time(total, held, method)
-  if answer[i] >= answer[j] { return }
-  precedence_widens(held, method, i, answer[i], j, answer[i], answer[i], answer[j] - 1)
+  if can_be_met(total, held) { one_at_a_time_keeps_order(total, held, method, i, j) }
 }
 
 // If those who reach the threshold can have whole shares within their limits, at exactly `units`
@@ -210,23 +206,8 @@ pub proof fn exact_proportions_are_kept_with_threshold(
   }
 
   held = held_back(claimants, threshold)
-  if not can_be_met(total, held) { return }
-  one_at_a_time_is_fair(total, held, method)
-  answer = one_at_a_time(total, held, method)
-  prove every i in 0..claimants.size { answer[i] >= exact[i] } by {
-    if answer[i] < exact[i] {
-      j = someone_gains(exact, answer, i)
-      proportional_lead_is_stronger(
-        method,
-        units,
-        weight,
-        claimants[i].weight,
-        exact[i],
-        claimants[j].weight,
-        exact[j],
-      )
-      precedence_widens(held, method, j, answer[j] - 1, i, answer[i], exact[j], exact[i] - 1)
-    }
+  if can_be_met(total, held) {
+    one_at_a_time_keeps_proportions(total, held, method, exact, units, weight)
   }
 }
 
@@ -268,11 +249,7 @@ pub proof fn no_needless_nested_refusal_with_threshold(
 
   claim allot_nested_with_threshold(total, entries, method, threshold) succeeds
 
-  prove every at in 0..entries.size { can_take(entries[at], shares[at].units) } by {
-    met_share_is_allowed(entries[at], shares[at])
-  }
-
   // The request could be met with no threshold, and the same shares show that it leaves room.
-  allowed_shares_can_be_met(total, entries, shares)
+  met_shares_are_allowed(total, entries, shares)
   taken_shares_show_room(total, entries, threshold, units_of(shares))
 }
