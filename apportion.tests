@@ -1,4 +1,4 @@
-fn weighing(weights: [Int]) -> List<Claimant> { weights.map(weight => Claimant { weight }) }
+import /tests/entries { weighing }
 
 test "the textbook election of eight seats" {
   parties = weighing([100_000, 80_000, 30_000, 20_000])

@@ -1,25 +1,23 @@
-import /tests/entries { group, one, pool, written }
+import /tests/entries { group, one, pool, weighing, written }
 
 const most = Int.max_value()
 const five_percent = Threshold { numerator: 5, denominator: 100 }
 
 fn fraction(numerator: Int, denominator: Int) -> Threshold { Threshold { numerator, denominator } }
 
-fn parties(votes: [Int]) -> List<Claimant> { votes.map(weight => Claimant { weight }) }
-
 test "a party that exactly reaches the threshold is in, and one below it is out" {
-  field = parties([4800, 3100, 1200, 500, 400])
+  field = weighing([4800, 3100, 1200, 500, 400])
   expect allot_with_threshold(30, field, :dhondt, five_percent) == [16, 10, 3, 1, 0]
   expect allot_with_threshold(30, field, :dhondt, fraction(0, 1)) == [15, 10, 3, 1, 1]
 }
 
 test "the threshold is judged once, against the whole sum" {
-  expect allot_with_threshold(20, parties([5000, 4031, 499, 470]), :sainte_lague, five_percent)
+  expect allot_with_threshold(20, weighing([5000, 4031, 499, 470]), :sainte_lague, five_percent)
     == [11, 9, 0, 0]
 }
 
 test "a party under the threshold gets no first unit" {
-  field = parties([60, 37, 3, 0])
+  field = weighing([60, 37, 3, 0])
   expect allot_with_threshold(10, field, :adams, fraction(325, 10_000)) == [6, 4, 0, 0]
   expect allot_with_threshold(10, field, :adams, fraction(3, 100)) == [5, 4, 1, 0]
 }
@@ -36,7 +34,7 @@ test "those who reach the threshold keep to their limits" {
 }
 
 test "rounding and overflow don't decide who reaches the threshold" {
-  field = parties([most, most, most - 1])
+  field = weighing([most, most, most - 1])
   expect allot_with_threshold(9, field, :dhondt, fraction(1, 3)) == [5, 4, 0]
   expect allot_with_threshold(9, field, :dhondt, fraction(3_074_457_345_618_258_602, most))
     == [3, 3, 3]
@@ -45,15 +43,15 @@ test "rounding and overflow don't decide who reaches the threshold" {
 test "the threshold's numerator times the sum may be too large for an i128" {
   expect allot_with_threshold(
     1,
-    parties(List.filled(5, most)),
+    weighing(List.filled(5, most)),
     :dhondt,
     fraction(most, most),
   ) fails :threshold_leaves_too_little_room(0)
 }
 
 test "a threshold may be 1, and nobody is under one if every weight is 0" {
-  expect allot_with_threshold(5, parties([0, 7]), :dhondt, fraction(1, 1)) == [0, 5]
-  expect allot_with_threshold(5, parties([0, 0]), :dhondt, five_percent) == [5, 0]
+  expect allot_with_threshold(5, weighing([0, 7]), :dhondt, fraction(1, 1)) == [0, 5]
+  expect allot_with_threshold(5, weighing([0, 0]), :dhondt, five_percent) == [5, 0]
 }
 
 test "a malformed threshold comes after a negative total, and before a claimant's fault" {
@@ -88,7 +86,7 @@ test "what the others can't take is refused, and doesn't go to those under the t
 }
 
 test "if nobody reaches the threshold, there's no room for any units" {
-  field = parties([1, 1, 1])
+  field = weighing([1, 1, 1])
   expect allot_with_threshold(0, field, :dhondt, fraction(1, 2)) == [0, 0, 0]
   expect allot_with_threshold(
     1,
@@ -100,7 +98,7 @@ test "if nobody reaches the threshold, there's no room for any units" {
 }
 
 fn printed_refusal(total: Int, threshold: Threshold) -> Text {
-  _ = allot_with_threshold(total, parties([1, 1]), :dhondt, threshold) catch refusal {
+  _ = allot_with_threshold(total, weighing([1, 1]), :dhondt, threshold) catch refusal {
     return "{refusal}"
   }
 

@@ -1,15 +1,10 @@
 // Divides huge totals among many claimants, against a limit on CPU time. The proofs count the
-// loops' passes, but not what each one costs. Quadratic work on this many would be far over the
-// limit.
+// loops' passes, but not what each one costs.
 
 import apportion { Claimant, Method }
 import random
 import tasks
-
-const claimant_count = 200_000
-
-// This is over ten times what a call takes unoptimized, which leaves room for a slow machine.
-const limits = tasks.Limits { cpu: :total(30s) }
+import ./support/limit { entry_count, limits }
 
 fn allot_in_time(name: Str, total: Int, claimants: [Claimant], method: Method) -> List<Int> {
   started = Clock.monotonic()
@@ -20,7 +15,7 @@ fn allot_in_time(name: Str, total: Int, claimants: [Claimant], method: Method) -
 
 fn check_random_claimants() {
   var rng = random.new(1), claimants = List<Claimant>()
-  for _ in 0..claimant_count {
+  for _ in 0..entry_count {
     weight = rng.below(Int.max_value())
     minimum = rng.below(1 << 42)
     maximum: Int? = if rng.below(2) == 0 { minimum + rng.below(1 << 44) } else { none }
@@ -41,10 +36,10 @@ fn check_random_claimants() {
 
 // Every claim ties, and all the quotas rise together, so the head start leaves the most it can.
 fn check_equal_claimants() {
-  claimants = List.filled(claimant_count, Claimant { weight: Int.max_value() })
-  share = Int.max_value() / claimant_count - 1
-  shares = allot_in_time("equal", (share + 1) * claimant_count - 1, claimants, :huntington_hill)
-  if shares != List.filled(claimant_count - 1, share + 1) + [share] {
+  claimants = List.filled(entry_count, Claimant { weight: Int.max_value() })
+  share = Int.max_value() / entry_count - 1
+  shares = allot_in_time("equal", (share + 1) * entry_count - 1, claimants, :huntington_hill)
+  if shares != List.filled(entry_count - 1, share + 1) + [share] {
     panic("the last of equal claimants should be the one who goes short")
   }
 }
@@ -52,9 +47,9 @@ fn check_equal_claimants() {
 // The head start gives these nothing, so the whole total is left to hand out.
 fn check_weightless_claimants() {
   maximum = 1 << 43
-  claimants = List.filled(claimant_count, Claimant { weight: 0, maximum })
-  shares = allot_in_time("weightless", maximum * (claimant_count - 1) + 5, claimants, :dhondt)
-  if shares != List.filled(claimant_count - 1, maximum) + [5] {
+  claimants = List.filled(entry_count, Claimant { weight: 0, maximum })
+  shares = allot_in_time("weightless", maximum * (entry_count - 1) + 5, claimants, :dhondt)
+  if shares != List.filled(entry_count - 1, maximum) + [5] {
     panic("weightless claimants should be filled in list order")
   }
 }

@@ -1,18 +1,12 @@
 // Divides the largest total among many entries, nested in different ways, against a limit on CPU
 // time. Work that grew with the depth for each entry would be far over the limit.
 
-import apportion { Claimant, Entry, Group, Share }
+import apportion { Entry, Share }
 import tasks
+import /tests/entries { one, pool }
+import ./support/limit { entry_count, limits }
 
-const entry_count = 200_000
 const total = Int.max_value()
-
-// This is over ten times what a call takes unoptimized, which leaves room for a slow machine.
-const limits = tasks.Limits { cpu: :total(30s) }
-
-fn one(weight: Int) -> Entry { :claimant(Claimant { weight }) }
-
-fn pool(take members: List<Entry>) -> Entry { :group(Group { weight: :pooled, members }) }
 
 // Each list but the last is a pool that holds the next, and then `width - 1` claimants.
 fn ladder(width: Int, take innermost: Entry) -> List<Entry> {

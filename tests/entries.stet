@@ -1,6 +1,9 @@
-// Short ways to write a request's entries, and its answer, in a test.
+// Short ways to write a request's entries, and its answer, in a test. This isn't a .tests file,
+// since the scripts in test/ use it too.
 
 import apportion { Claimant, Entry, Group, Share }
+
+pub fn weighing(weights: [Int]) -> List<Claimant> { weights.map(weight => Claimant { weight }) }
 
 pub fn one(weight: Int, minimum: Int = 0, maximum: Int? = none) -> Entry {
   :claimant(Claimant { weight, minimum, maximum })
