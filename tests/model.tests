@@ -3,6 +3,7 @@
 
 import apportion { Claimant, Method, Refusal }
 import big { Integer }
+import ./sketches { Count, Few, claimant_of }
 
 // The square of the divisor, as a numerator and a denominator.
 fn squared_divisor(method: Method, held: Int) -> (Integer, Integer) {
@@ -81,24 +82,19 @@ fn expect_model_shares(claimants: [Claimant], method: Method, count: Int) {
   }
 }
 
-type Count = Int where it >= 0
-type Few = Int where 0 <= it <= 12
-type Sketch<Weight> { weight: Weight, minimum: Few, room: Few? }
-
-fn claimant_of(weight: Int, minimum: Int, room: Int?) -> Claimant {
-  Claimant { weight, minimum, maximum: room.map(extra => minimum + extra) }
-}
-
 test "small weights, which often tie, get the model's shares" (
-  sketches: List<Sketch<Few>>,
+  sketches: List<(Few, Few, Few?)>,
   method: Method,
 ) {
-  claimants = sketches.map(sketch => claimant_of(sketch.weight, sketch.minimum, sketch.room))
+  claimants = sketches.map(((weight, minimum, room)) => claimant_of(weight, minimum, room))
   expect_model_shares(claimants, method, 60)
 }
 
-test "weights of any size get the model's shares" (sketches: List<Sketch<Count>>, method: Method) {
-  claimants = sketches.map(sketch => claimant_of(sketch.weight, sketch.minimum, sketch.room))
+test "weights of any size get the model's shares" (
+  sketches: List<(Count, Few, Few?)>,
+  method: Method,
+) {
+  claimants = sketches.map(((weight, minimum, room)) => claimant_of(weight, minimum, room))
   expect_model_shares(claimants, method, 60)
 }
 

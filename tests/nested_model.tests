@@ -4,6 +4,7 @@
 import apportion { Claimant, Entry, Fault, Method, NestedRefusal, Share }
 import random
 import ./entries { group, one, pool }
+import ./sketches { Count, claimant_of }
 
 const most = Int.max_value()
 
@@ -164,17 +165,12 @@ test "any request gets the model's answer" (total: Int, entries: List<Entry>, me
   _ = expect_model_answer(total, entries, method)
 }
 
-type Count = Int where it >= 0
-
 test "a request with no groups gets allot's shares" (
   sketches: List<(Count, u8, u32?)>,
   total: Count,
   method: Method,
 ) {
-  claimants = sketches.map(((weight, minimum, room)) => {
-    Claimant { weight, minimum, maximum: room.map(extra => Int(minimum) + extra) }
-  })
-
+  claimants = sketches.map(((weight, minimum, room)) => claimant_of(weight, minimum, room))
   entries = claimants.map(claimant => Entry.claimant(claimant))
   shares = apportion.allot(total, claimants, method) catch refusal {
     expect apportion.allot_nested(total, entries, method) fails given and "{given}" == "{refusal}"

@@ -6,6 +6,7 @@ import big { Integer }
 import random
 import ./entries { one }
 import ./nested_model as plain
+import ./sketches { Count, claimant_of }
 
 const most = Int.max_value()
 
@@ -110,8 +111,6 @@ test "huge weights get the model's answer at thresholds just either side of one 
   }
 }
 
-type Count = Int where it >= 0
-
 test "a list of claimants gets the model's answer" (
   sketches: List<(Count, u8, u32?)>,
   total: Count,
@@ -119,10 +118,7 @@ test "a list of claimants gets the model's answer" (
   percent: u8,
 ) {
   threshold = Threshold { numerator: percent, denominator: 100 }
-  claimants = sketches.map(((weight, minimum, room)) => {
-    Claimant { weight, minimum, maximum: room.map(extra => Int(minimum) + extra) }
-  })
-
+  claimants = sketches.map(((weight, minimum, room)) => claimant_of(weight, minimum, room))
   entries = claimants.map(claimant => Entry.claimant(claimant))
   expected = model(total, entries, method, threshold) catch refusal {
     expect apportion.allot_with_threshold(total, claimants, method, threshold) fails given
