@@ -41,3 +41,8 @@ pub fn written(shares: [Share]) -> Text {
 
   parts.join(", ")
 }
+
+pub fn units_at(shares: [Share], place: [Int]) -> Int {
+  share = shares[place[0]]
+  if place.size == 1 { share.units } else { units_at(share.members, place[1..]) }
+}
