@@ -1,45 +1,33 @@
 // Compares allot_nested with its slow model, and with allot.
 
-import apportion { Entry, Method, NestedRefusal, Share }
+import apportion { Entry, Method, Share }
 import random
 import ./drawing { add_weight_somewhere, draw_entries, draw_number }
 import ./entries { units_at }
 import ./models/groups
+import ./outcomes { Outcome }
 import ./sketches { Count, claimant_of }
 
-// Returns the refusal that both gave, if they gave one.
-fn expect_model_answer(total: Int, entries: [Entry], method: Method) -> NestedRefusal? {
+// Returns the outcome that both had.
+fn expect_model_answer(total: Int, entries: [Entry], method: Method) -> Outcome {
   expected = groups.answer(total, entries, method) catch refusal {
     expect apportion.allot_nested(total, entries, method) fails given and given == refusal
-    return refusal
+    return outcomes.of_refusal(refusal)
   }
 
   expect apportion.allot_nested(total, entries, method) == expected
-  none
-}
-
-pub fn outcome_name(refusal: NestedRefusal?) -> Text {
-  reason = refusal else return "met"
-  match reason {
-    :negative_total => "negative total"
-    :faulty_entry(_, :members_need_more(_)) => "members need more"
-    :faulty_entry(_, :members_take_less(_)) => "members take less"
-    :faulty_entry(_, fault) => "{fault}"
-    :total_below_minimums(_) => "below minimums"
-    :no_claimants => "no claimants"
-    :total_above_maximums(_) => "above maximums"
-  }
+  :met
 }
 
 test "drawn requests get the model's answer, and between them have every outcome" {
   method = each(Method.all)
-  var rng = random.new(Int(method)), outcomes = Set<Text>()
+  var rng = random.new(Int(method)), seen = Set<Outcome>()
   for _ in 0..3000 {
     entries = draw_entries(edit rng, 4)
-    outcomes.add(outcome_name(expect_model_answer(draw_number(edit rng, 40), entries, method)))
+    seen.add(expect_model_answer(draw_number(edit rng, 40), entries, method))
   }
 
-  expect outcomes.size == 11
+  expect outcomes.missing_from(seen) == outcomes.only_with_a_threshold
 }
 
 test "any request gets the model's answer" (total: Int, entries: List<Entry>, method: Method) {

@@ -6,44 +6,49 @@ import ./drawing { add_weight_somewhere, draw_entries, draw_number, draw_thresho
 import ./entries { one, units_at }
 import ./models/groups
 import ./models/thresholds
-import ./nested_model { outcome_name }
+import ./outcomes { Outcome }
 import ./sketches { Count, claimant_of }
 
 const most = Int.max_value()
 
-// Returns the name of the outcome that both had.
-fn expect_model_answer(total: Int, entries: [Entry], method: Method, threshold: Threshold) -> Text {
+// Returns the outcome that both had.
+fn expect_model_answer(
+  total: Int,
+  entries: [Entry],
+  method: Method,
+  threshold: Threshold,
+) -> Outcome {
   expected = thresholds.answer(total, entries, method, threshold) catch refusal {
     match refusal {
       NestedRefusal(reason) => {
         expect apportion.allot_nested_with_threshold(
           total, entries, method, threshold,
         ) fails NestedRefusal(given) and given == reason
-        return outcome_name(reason)
+        return outcomes.of_refusal(reason)
       }
       ThresholdRefusal(reason) => {
         expect apportion.allot_nested_with_threshold(
           total, entries, method, threshold,
         ) fails ThresholdRefusal(given) and given == reason
-        return if reason == :malformed_threshold { "malformed" } else { "too little room" }
+        return outcomes.of_threshold_refusal(reason)
       }
     }
   }
 
   expect apportion.allot_nested_with_threshold(total, entries, method, threshold) == expected
-  if expected == groups.answer(total, entries, method) { "met" } else { "met differently" }
+  if expected == groups.answer(total, entries, method) { :met } else { :met_differently }
 }
 
 test "drawn requests get the model's answer, and between them have every outcome" {
   method = each(Method.all)
-  var rng = random.new(Int(method)), outcomes = Set<Text>()
+  var rng = random.new(Int(method)), seen = Set<Outcome>()
   for _ in 0..3000 {
     entries = draw_entries(edit rng, 2) + draw_entries(edit rng, 2)
     total = draw_number(edit rng, 40)
-    outcomes.add(expect_model_answer(total, entries, method, draw_threshold(edit rng)))
+    seen.add(expect_model_answer(total, entries, method, draw_threshold(edit rng)))
   }
 
-  expect outcomes.size == 14
+  expect outcomes.missing_from(seen) == []
 }
 
 test "any request gets the model's answer" (
