@@ -4,6 +4,8 @@ A Stet package that divides a whole number of units, such as seats or machines, 
 claimants by a divisor method. Any claimant may have a minimum and a maximum, and claimants may be
 in groups, such as alliances or departments.
 
+## A first program
+
 Add it to your project with `stet add PATH/TO/THIS/FOLDER local/apportion`, and then:
 
 ```stet
@@ -21,8 +23,14 @@ fn main() {
     return
   }
 
-  Console.print("{shares}")  // [40, 15, 45]
+  Console.print("{shares}")
 }
+```
+
+It prints:
+
+```text
+[40, 15, 45]
 ```
 
 demo/main.stet also runs an election under each method.
@@ -75,7 +83,7 @@ fn main() {
   // An alliance pools its parties' votes. Standing alone, they'd win 2, 1 and 0 seats.
   alliance = Group { weight: :pooled, members: [claimant(2400), claimant(1500), claimant(900)] }
   seats = apportion.allot_nested(8, [claimant(5200), :group(alliance)], :dhondt)
-  Console.print("{seats[1].units} {seats[1].members.map(party => party.units)}")  // 4 [2, 1, 1]
+  Console.print("{seats[1].units} {seats[1].members.map(party => party.units)}")
 
   // A department has its own weight. This one's teams can take only 30, so the other gets the rest.
   small_teams: List<Entry> = [claimant(1, maximum: 10), claimant(1, maximum: 20)]
@@ -89,9 +97,16 @@ fn main() {
     return
   }
 
-  // 30 [10, 20], and then 70 [47, 23]
   for share in machines { Console.print("{share.units} {share.members.map(team => team.units)}") }
 }
+```
+
+It prints:
+
+```text
+4 [2, 1, 1]
+30 [10, 20]
+70 [47, 23]
 ```
 
 The answer has the request's shape. An entry's *place* is its index, from 0, in each list from the
@@ -162,14 +177,21 @@ fn main() {
     return
   }
 
-  Console.print("{seats}")  // [16, 10, 3, 1, 0]
+  Console.print("{seats}")
 
   // A party with 4% is out, but two with 3% each get in as an alliance.
   alliance = Group { weight: :pooled, members: [party(3), party(3)] }
   entries: List<Entry> = [party(90), party(4), :group(alliance)]
   shares = apportion.allot_nested_with_threshold(50, entries, :sainte_lague, five_percent)
-  Console.print("{shares.map(share => share.units)}")  // [47, 0, 3]
+  Console.print("{shares.map(share => share.units)}")
 }
+```
+
+It prints:
+
+```text
+[16, 10, 3, 1, 0]
+[47, 0, 3]
 ```
 
 - **An entry of the top list is under the threshold** if its weight is less than that fraction of
@@ -285,5 +307,5 @@ tests/relying_nested/ and tests/relying_threshold/ do.
   claimant in a request that has both groups and a threshold.
 - The wording of the messages.
 - That the proofs also go through in a program that imports the package, where Stet searches for
-  them again. test/importer.sh tries two such programs for `allot`. slow/importer_nested.sh and
-  slow/importer_threshold.sh do the same for groups and thresholds, and have to be run by hand.
+  them again. test/importer.sh tries two such programs for `allot`. slow/importer.sh does the same
+  for groups and thresholds, and has to be run by hand.

@@ -1,5 +1,5 @@
 // A program that rests claims of its own on the package's promises about groups.
-// slow/importer_nested.sh proves it as a separate project.
+// slow/importer.sh proves it as a separate project.
 
 import apportion { Claimant, Entry, Method, NestedRefusal, Share }
 

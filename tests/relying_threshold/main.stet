@@ -1,5 +1,5 @@
 // A program that rests claims of its own on the package's promises about thresholds.
-// slow/importer_threshold.sh proves it as a separate project.
+// slow/importer.sh proves it as a separate project.
 
 import apportion {
   Claimant, Entry, Method, NestedRefusal, Refusal, Share, Threshold, ThresholdRefusal,
