@@ -2,7 +2,7 @@
 
 ## Rules that must always hold
 These cover all four functions. README.md defines working limits, and lists the reasons for a
-refusal.
+refusal. A rule that compares two requests applies when both are met.
 
 1. The top shares add up to the total, each group's share is the sum of its members', and every
    claimant and group stays within its own limits.

@@ -1,12 +1,35 @@
 # apportion
 
-A Stet package that divides a whole number of units, such as seats or machines, among weighted
-claimants by a divisor method. Any claimant may have a minimum and a maximum, and claimants may be
-in groups, such as alliances or departments.
+This Stet package divides a whole number of units among weighted claimants by a divisor method, such
+as D'Hondt or Sainte-Laguë. An election tool can allot seats to parties with it, and a scheduler can
+divide machines among teams. Any claimant may have a minimum and a maximum. The shares always add up
+to the total, and a request that can't be met is refused with the reason.
+
+## Which function to call
+
+Call `allot` unless you have groups or a threshold. A *group*, such as an alliance or a department,
+wins a share that its members then divide. A *threshold* leaves out whoever has less than some
+fraction of the weight, such as 5% of the votes.
+
+| Your request has | Call |
+|-|-|
+| One list of claimants | `allot(total, claimants, method)` |
+| Groups | `allot_nested(total, entries, method)` |
+| One list and a threshold | `allot_with_threshold(total, claimants, method, threshold)` |
+| Groups and a threshold | `allot_nested_with_threshold(total, entries, method, threshold)` |
 
 ## A first program
 
-Add it to your project with `stet add PATH/TO/THIS/FOLDER local/apportion`, and then:
+Make a project, and add this package to it:
+
+```sh
+stet new cluster tool empty
+cd cluster
+stet add PATH/TO/THIS/FOLDER local/apportion
+```
+
+This program divides 100 machines among three teams. Save it as src/main.stet, and run it with
+`stet run`.
 
 ```stet
 import local/apportion { Claimant }
@@ -33,14 +56,15 @@ It prints:
 [40, 15, 45]
 ```
 
-demo/main.stet also runs an election under each method.
+The first team stops at its maximum of 40, and the other two divide the rest by their weights. To
+see an election under each method, run `stet run demo/main.stet` in this package's folder.
 
 ## How units are shared
 
 `allot(total, claimants, method)` returns one share for each claimant, in order. The shares are
 those you'd get by starting everyone at their minimum, and giving each further unit to the strongest
 claim that's below its maximum. A claim's strength is its weight over the method's divisor, and a
-tie goes to whoever is listed first.
+tie goes to whoever is listed first. This page calls that the *one-at-a-time answer*.
 
 | Method | Also called | Divisor, with n units held |
 |-|-|-|
@@ -58,7 +82,10 @@ tie goes to whoever is listed first.
 - **Large totals** skip the unit-by-unit work. For n claimants, the time grows as n log n whatever
   the total. A million claimants and the largest total took 1 to 3 seconds and 80 MB.
 
-A request that can't be met fails with a `Refusal`, which you can print or match:
+A request that can't be met fails with a `Refusal`, which you can print or match. If several reasons
+apply, a negative total is given first, then the fault of the first claimant who has one, and then a
+total that the limits rule out. Of one claimant's faults, the weight comes first, then the minimum,
+and then the maximum.
 
 | Refusal | Why |
 |-|-|
@@ -66,8 +93,8 @@ A request that can't be met fails with a `Refusal`, which you can print or match
 | `:negative_weight(index)`, `:negative_minimum(index)` | That claimant has a number below 0. |
 | `:maximum_below_minimum(index)` | No share would fit that claimant's limits. |
 | `:total_below_minimums(sum)` | The minimums add up to more than the total. |
-| `:total_above_maximums(sum)` | Everyone has a maximum, and they add up to less than the total. |
 | `:no_claimants` | There are units, and nobody to give them to. |
+| `:total_above_maximums(sum)` | Everyone has a maximum, and they add up to less than the total. |
 
 ## Groups
 
@@ -141,11 +168,11 @@ first of these that applies:
 
 ### What holds only within one list
 
-These compare the entries of one list, by their weights and working limits, for the share that the
-list was given. They don't compare claimants in different lists.
+These rules compare the entries of one list, by their weights and working limits, for the share that
+the list was given. They don't compare claimants in different lists.
 
-- **The one-at-a-time answer, and ties going to whoever is listed first.** That's why an alliance
-  can win a seat that its parties wouldn't.
+- **Units go one at a time to the strongest claim, and ties go to whoever is listed first.** Each
+  list does that separately, which is why an alliance can win a seat that its parties wouldn't.
 - **Nobody gets less than a lighter claimant, and exact proportions are kept.** Of 10 units, a
   claimant of weight 1 who is alone in a group of weight 9 gets 9. One of weight 9 who is alone in a
   group of weight 1 gets 1.
@@ -153,9 +180,6 @@ list was given. They don't compare claimants in different lists.
   a claimant with weight in another list has room.
 - **First units come before second ones.** Under Adams, 3 seats for a party of 9 and an alliance of
   1 and 1 give the party two, and one of the allies none.
-
-The rest hold throughout: shares add up and keep to their limits, no refusal is needless, and
-neither a larger total nor gaining weight shrinks a claimant's share.
 
 ## Thresholds
 
@@ -217,73 +241,85 @@ These functions fail with a `Refusal` or a `NestedRefusal`, as the plain ones do
 4. `:threshold_leaves_too_little_room(sum)`: those who reach the threshold can't take the rest of
    the total, or nobody reaches it. The sum is the largest total that could be met.
 
+## Results that you might not expect
+
+These examples are by D'Hondt with a threshold of 5%, unless they say otherwise.
+
+- **Votes listed as one line of "others" count as one party, and can win seats.** If parties have
+  600, 292 and 48 votes and the others have 60, the others win one of 20 seats. Give that line a
+  maximum of 0, which keeps its votes in the sum and gives it no seats. If you leave the line out,
+  the party with 48 gets in.
+- **An entry that can take nothing still counts toward the threshold's sum.** Of 20 seats for 90 and
+  5, the smaller party wins one. Add an empty group of weight 10, and it wins none.
+- **Pooling can cost allies a seat,** under Sainte-Laguë as well as Adams. By Sainte-Laguë, with or
+  without the threshold, 10 seats for 88, 6 and 6 give the small parties one each. If they pool,
+  they win one between them.
+- **Pooling can seat a party with no votes,** since it takes what its allies have no room for.
+- **With a threshold, the sum in `:total_above_maximums` may still be more than can be met.** For 96
+  with a maximum of 5, and 4 with a maximum of 3, that sum is 8. But the threshold leaves room for
+  only 5, so a request for 8 is refused too.
+
 ## What's proved
 
-A rule about shares applies when the request is met, and one that compares two requests applies when
-both are. That matters most with a threshold, since adding one can turn a request that was met into
-one that's refused. So can gaining weight, since it may push out the only rival with room.
+These rules are proved for every request and every method. A rule about shares applies when the
+request is met, and one that compares two requests applies when both are. That matters most with a
+threshold, since adding one can turn a request that was met into one that's refused. So can gaining
+weight, since it may push out the only rival with room.
 
-These hold for every request to `allot` and every method. They're stated on `allot`, in laws.stet
-and in proofs/divisors.stet, and rules.stet defines their terms.
-
-- The shares add up to the total, and each is within its claimant's limits.
-- They're exactly the one-at-a-time answer, with claims compared in exact arithmetic and ties going
-  to whoever is listed first. That covers the shortcut for large totals.
-- A claim's strength is its weight over the divisor in the table above, with the two rules for 0.
-- Raising the total never shrinks anyone's share, if nothing else changes.
-- Nobody gets less than a rival who is lighter, or who is equal and listed later, unless they're at
-  their maximum or the rival has only its minimum.
-- A weight of 0 gets nothing past its minimum while anyone with weight has room.
-- Gaining weight never shrinks a claimant's own share, if nothing else changes.
-- If exactly proportional shares are whole numbers and within the limits, they're the ones given.
-- Under Huntington-Hill, Dean and Adams, nobody gets a second unit, unless their minimum calls for
-  it, while a claimant with weight and room has none.
-- A request is refused only if it has a negative number or no shares could meet it, and the reason
-  given is true.
-- If several reasons are true, a negative total is given first, then the fault of the first claimant
-  who has one, and then a total that the limits rule out. Of one claimant's faults, the weight comes
-  first, then the minimum, and then the maximum.
-- `allot` always ends, and never overflows or panics, as long as memory lasts.
-- Whatever the total, weights and limits, the shortcut's search takes at most 126 passes, and what's
-  left is handed out among n claimants in at most 2n rounds. These are invariants of the loops in
-  head_start.stet and handing_out.stet. What a pass or a round costs is only tested.
-
-These hold for every request to `allot_nested`, at any depth. They're stated on that function and in
-nested/laws.stet, and nested/rules.stet defines their terms.
+**For all four functions:**
 
 - The top shares add up to the total, each group's share is the sum of its members', and every
   claimant and group is within its own limits.
-- Each list gets exactly the one-at-a-time answer for its entries' weights and working limits.
+- Each list gets exactly the one-at-a-time answer for its entries' weights and working limits,
+  leaving out any that are under a threshold. That covers the shortcut for large totals. In that
+  answer, a claim's strength is its weight over the divisor in the table above, with the two rules
+  for 0. Claims are compared in exact arithmetic, and ties go to whoever is listed first.
 - Raising the total never shrinks the share of any claimant or group, if nothing else changes.
-- A request is refused only if it has a negative number or too large a pooled weight, or no shares
-  could meet it. The reason is true, with its place and its sum, and is the first in the order
-  above.
-- A request with no groups is met just when `allot` meets it, and gets the same shares.
-- `allot_nested` always ends, and never overflows, panics or runs out of stack, as long as memory
+- A request is refused only if it has a negative number, too large a pooled weight or a malformed
+  threshold, or if no shares could meet it. With a threshold, shares only meet it if they give those
+  under the threshold just their working minimums.
+- The reason for a refusal is true, with its place and its sum, and is the first that applies in the
+  order given above.
+- The function always ends, and never overflows, panics or runs out of stack, as long as memory
   lasts.
 
-These hold for every request with a threshold, with or without groups. They're stated on the two
-functions and in threshold/laws.stet, and threshold/rules.stet defines their terms.
+**For `allot_with_threshold` and `allot_nested_with_threshold`:**
 
 - Who is under the threshold is decided in exact arithmetic, against the sum of all the top weights.
 - An entry that's under it gets just its working minimum, which is 0 unless it or a member has a
-  minimum. The other top entries get exactly the one-at-a-time answer, and so does each list below
-  the top.
-- The shares add up at every level, and every claimant and group is within its own limits.
+  minimum.
 - With a threshold of 0, a request is met just when it would be with none, and gets the same shares.
-- Raising the total never shrinks the share of any claimant or group, if nothing else changes.
-- A request is refused only if it's malformed, or no shares could meet it while giving those under
-  the threshold just their working minimums. The reason is true, and is the first in the order
-  above.
-- Both functions always end, and never overflow, panic or run out of stack, as long as memory lasts.
 
-These are proved just for `allot_with_threshold`, which has no groups:
+**For `allot` and `allot_with_threshold`:**
+
+- Nobody gets less than a rival who is lighter, or who is equal and listed later, unless they're at
+  their maximum or the rival has only its minimum.
+- Gaining weight never shrinks a claimant's own share, if nothing else changes.
+- If exactly proportional shares are whole numbers and within the limits, they're the ones given.
+  With a threshold, those are the shares of the claimants who reach it, in what the others' minimums
+  leave.
+
+**For `allot` alone:**
+
+- A weight of 0 gets nothing past its minimum while anyone with weight has room.
+- Under Huntington-Hill, Dean and Adams, nobody gets a second unit, unless their minimum calls for
+  it, while a claimant with weight and room has none.
+- Whatever the total, weights and limits, the shortcut's search takes at most 126 passes, and what's
+  left is handed out among n claimants in at most 2n rounds. What a pass or a round costs is only
+  tested.
+
+**For `allot_nested` alone:**
+
+- A request with no groups is met just when `allot` meets it, and gets the same shares.
+
+**For `allot_with_threshold` alone:**
 
 - Nobody who reaches the threshold gets less than they would without it.
-- Nobody gets less than a lighter rival, with the same exceptions as for `allot`.
-- Gaining weight never shrinks a claimant's own share, if nothing else changes.
-- If those who reach it can have exactly proportional shares of the rest, whole and within their
-  limits, they're the ones given.
+
+The rules are stated on the four functions, and as laws in laws.stet, nested/laws.stet and
+threshold/laws.stet. The rules.stet beside each of those defines their terms. The law about divisors
+is in proofs/divisors.stet, with its own copy of the table, and the limits on passes and rounds are
+invariants of the loops in head_start.stet and handing_out.stet.
 
 The proofs assume the claims of Stet's standard library, such as its heap's. None of these rules is
 left to a check at run time.
@@ -294,18 +330,24 @@ tests/relying_nested/ and tests/relying_threshold/ do.
 
 ## What's only tested
 
-- That the divisors in the table are the textbook ones. The tests compare the package with textbook
+- The divisors in the table are the textbook ones. The tests compare the package with textbook
   examples, and with a slow model that works out the divisors separately.
-- That the time grows as n log n, and not as n². test/large.stet divides huge totals among 200,000
+- The time grows as n log n, and not as n². test/large.stet divides huge totals among 200,000
   random, equal or weightless claimants, against a limit on CPU time. The figures for a million
   were measured by hand.
-- That the time doesn't grow with the depth of nesting. test/large_nested.stet holds 200,000 entries
-  to the same limit, in five shapes from one list to a chain.
-- That a threshold adds little to the time. test/large_threshold.stet holds 200,000 claimants to the
-  same limit, which only rules out a large cost. The figure for a million was measured by hand.
-- That gaining weight never shrinks the share of a claimant who is inside a group, or of any
-  claimant in a request that has both groups and a threshold.
-- The wording of the messages.
-- That the proofs also go through in a program that imports the package, where Stet searches for
-  them again. test/importer.sh tries two such programs for `allot`. slow/importer.sh does the same
-  for groups and thresholds, and has to be run by hand.
+- The time doesn't grow with the depth of nesting. test/large_nested.stet holds 200,000 entries to
+  the same limit, in five shapes from one list to a chain.
+- A threshold adds little to the time. test/large_threshold.stet holds 200,000 claimants to the same
+  limit, which only rules out a large cost. The figure for a million was measured by hand.
+- Gaining weight never shrinks a claimant's own share in a request with groups, with or without a
+  threshold.
+- Each refusal prints the right message.
+- The proofs also go through in a program that imports the package, where Stet searches for them
+  again. test/importer.sh tries that for `allot`, and slow/importer.sh for groups and thresholds.
+  They also check that this page's three programs print what it shows.
+
+## Working on the package
+
+Before you commit a change, run `stet prove --thorough` and `stet test --thorough --scripts`. Those
+don't run slow/importer.sh, so run it by hand after you change a proof or an example on this page.
+NOTES.md lists the rules that a change must keep.
