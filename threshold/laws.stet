@@ -43,6 +43,7 @@ pub proof fn zero_nested_threshold_changes_nothing(
   zero_holds_nobody_back(as_claimants(entries), threshold)
   if allot_nested_with_threshold(total, entries, method, threshold) returns shares {
     if allot_nested(total, entries, method) returns plain {
+      // The top shares are the same, and each one decides all the shares below it.
       prove every at in 0..entries.size { shares[at] == plain[at] } by {
         divided_share_is_unique(entries[at], shares[at], plain[at], method)
       }
@@ -141,6 +142,9 @@ pub proof fn gaining_weight_never_hurts_with_threshold(
 
   if is_under(before, i, threshold) { return }
   gain = after[i].weight - before[i].weight
+
+  // Only claimant i has changed, so the sum rises by its gain. That keeps it in, and lets nobody
+  // else in.
   prove after == before.with_item_at(i, after[i])
   prove sum_of_weights(after) == sum_of_weights(before) + gain
   prove not is_under(after, i, threshold)
