@@ -10,16 +10,18 @@ fn CheckedRequest.top_claimants(self) -> List<Claimant> {
 }
 
 // Returns the whole answer, given the top entries' units.
-fn CheckedRequest.divide_below(self, take top: List<Int>, method: Method) -> List<Share> {
-  spec entries = @layout.top_entries()
+fn CheckedRequest.divide_below(take self, take top: List<Int>, method: Method) -> List<Share> {
+  spec entries = (old @layout).top_entries()
 
   proved require top.size == entries.size and top.sum() == @total
   proved require every at in 0..top.size { can_take(entries[at], top[at]) }
   claim units_of(result) == top and are_divided_below(entries, result, method)
-  claim are_met_by(@total, entries, result)
+  claim are_met_by(old @total, entries, result)
 
-  shares = nest(divide_rows(top, @layout, @figures, method), @layout)
-  proof divided_shares_are_met(@total, entries, shares, method)
+  // Taking the request apart frees the figures before the shares are built.
+  CheckedRequest { total, layout, figures } = take self
+  shares = nest(divide_rows(top, layout, figures, method), layout)
+  proof divided_shares_are_met(total, entries, shares, method)
   shares
 }
 
