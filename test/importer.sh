@@ -24,19 +24,28 @@ readme_block() {
   ' "$package/README.md"
 }
 
+# Makes a project with this name that has the package added, and goes into it. It gets an empty cache
+# too, since a proof that's kept in a cache or in proofs/found/ hides one that a search would miss.
+start_as_new_user() {
+  export STET_CACHE="$work/$1/cache"
+  mkdir -p "$STET_CACHE"
+  stet new "$work/$1/importer" tool empty
+  cd "$work/$1/importer"
+  stet add "$package" local/apportion
+}
+
 example=$(readme_block stet)
 expected=$(readme_block text)
 
-stet new "$work/importer" tool empty
-cd "$work/importer"
-stet add "$package" local/apportion
-
 # The example prints what README.md says, in a program that mustn't panic or run forever.
+start_as_new_user example
 printf 'must not panic\nmust terminate\n\n%s\n' "$example" > src/main.stet
 stet prove
 stet run > "$work/printed"
 printf '%s\n' "$expected" | diff - "$work/printed"
 
-# Claims that rest on each of the package's promises.
+# Claims that rest on each of the package's promises. A release searches longer, so it comes second.
+start_as_new_user relying
 sed 's|^import apportion|import local/apportion|' "$package/tests/$program/main.stet" > src/main.stet
 stet prove
+stet release
