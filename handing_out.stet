@@ -71,6 +71,9 @@ fn hand_out_rest(edit shares: [Int], total: Count, claimants: [Claimant], method
     left -= units
 
     bid = next_bid(claimants, method, at, shares[at])
+
+    // Without this the proof only just passes here, and fails in an importer.
+    proof replacing_keeps_permutation(bids.items(), current, at, bid)
     spec current = current.with_item_at(at, bid)
     proof bids_are_ordered(bids.items().with_item_at(0, bid))
     bids.replace_first(bid, beats)

@@ -56,6 +56,21 @@ proof fn best_bid_precedes_all(
   }
 }
 
+// Once its best bid is replaced, the heap still holds everyone's current bid, in whatever order.
+proof fn replacing_keeps_permutation(heap: [Bid], bids: [Bid], at: Int, bid: Bid) {
+  require is_permutation(heap, bids), heap.size > 0, 0 <= at < bids.size, heap[0] == bids[at]
+  claim is_permutation(heap.with_item_at(0, bid), bids.with_item_at(at, bid))
+
+  (new_heap, new_bids) = (heap.with_item_at(0, bid), bids.with_item_at(at, bid))
+  prove every other in new_heap + new_bids {
+    new_heap.count_of(other) == new_bids.count_of(other)
+  } by {
+    permutation_count_of(heap, bids, other)
+    count_of_with(heap, 0, bid, other)
+    count_of_with(bids, at, bid, other)
+  }
+}
+
 proof fn sum_on_course(shares: [Int], total: Int, claimants: [Claimant], method: Method) {
   require can_be_met(total, claimants), is_on_course(shares, total, claimants, method)
   claim 0 <= shares.sum() <= total
