@@ -31,6 +31,9 @@ fn check_nested_request(total: Int, entries: [Entry]) -> CheckedRequest fails Ne
   }
 
   sums = add_up(top)
+
+  // Without this an importer can fail to prove that `room` fits in an Int.
+  prove sums.are_sums_of(entries)
   if total < sums.minimum { fail :total_below_minimums(sums.minimum) }
   if total > 0 and top.is_empty() { fail :no_claimants }
   if sums.maximum is some(room) and total > room { fail :total_above_maximums(Int(room)) }
