@@ -62,6 +62,8 @@ proof fn replacing_keeps_permutation(heap: [Bid], bids: [Bid], at: Int, bid: Bid
   claim is_permutation(heap.with_item_at(0, bid), bids.with_item_at(at, bid))
 
   (new_heap, new_bids) = (heap.with_item_at(0, bid), bids.with_item_at(at, bid))
+
+  // Both lists lose the same bid and gain the same bid, so their counts still agree.
   prove every other in new_heap + new_bids {
     new_heap.count_of(other) == new_bids.count_of(other)
   } by {

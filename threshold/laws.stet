@@ -45,6 +45,7 @@ pub proof fn zero_nested_threshold_changes_nothing(
     if allot_nested(total, entries, method) returns plain {
       // The top shares are the same, and each one decides all the shares below it.
       prove every at in 0..entries.size { shares[at] == plain[at] } by {
+        // The lemma spares an importer's search the induction over the groups.
         divided_share_is_unique(entries[at], shares[at], plain[at], method)
       }
     }
