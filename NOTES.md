@@ -36,7 +36,8 @@ refusal. A rule that compares two requests applies when both are met.
 11. The work has a limit that depends only on the number of entries. The time stays near `allot`'s
     for as many claimants however they're nested, and a threshold adds little to it.
 12. A program that imports the package can rest its own claims on the package's and on the laws, and
-    can say `must not panic`.
+    can say `must not panic`. An ordinary search is enough, even on a machine that has proved
+    nothing yet.
 
 ## Other rules
 - A minimum counts toward a share. A claimant who starts with 3 units bids for a fourth.

@@ -343,11 +343,16 @@ tests/relying_nested/ and tests/relying_threshold/ do.
   threshold.
 - Each refusal prints the right message.
 - The proofs also go through in a program that imports the package, where Stet searches for them
-  again. test/importer.sh tries that for `allot`, and slow/importer.sh for groups and thresholds.
-  They also check that this page's three programs print what it shows.
+  again. test/importer.sh tries that for `allot` and its laws, test/importer_all.sh for a program
+  that calls all four functions, and slow/importer.sh for the laws about groups and thresholds. Each
+  program gets a new project, an empty cache and an ordinary search, as a new user's would. The
+  scripts also check that this page's three programs print what it shows.
 
 ## Working on the package
 
 Before you commit a change, run `stet prove --thorough` and `stet test --thorough --scripts`. Those
-don't run slow/importer.sh, so run it by hand after you change a proof or an example on this page.
+don't run slow/importer.sh, so run it by hand after you change the code, a rule, a proof or an
+example on this page. Even rewording a definition can lose a proof that only just passed. If an
+importer misses one, add a step that gives the reason, since importers don't get proofs/found/.
+
 NOTES.md lists the rules that a change must keep.
