@@ -67,9 +67,9 @@ proof fn replacing_keeps_permutation(heap: [Bid], bids: [Bid], at: Int, bid: Bid
   prove every other in new_heap + new_bids {
     new_heap.count_of(other) == new_bids.count_of(other)
   } by {
-    permutation_count_of(heap, bids, other)
-    count_of_with(heap, 0, bid, other)
-    count_of_with(bids, at, bid, other)
+    permutation_count_of(heap, bids, other)  // The counts agreed before.
+    count_of_with(heap, 0, bid, other)       // The heap trades its best bid for the new one.
+    count_of_with(bids, at, bid, other)      // So does the list.
   }
 }
 
