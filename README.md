@@ -324,9 +324,9 @@ invariants of the loops in head_start.stet and handing_out.stet.
 The proofs assume the claims of Stet's standard library, such as its heap's. None of these rules is
 left to a check at run time.
 
-Your own program can rely on them. It can call any of the four functions under `must not panic`, and
-use their claims and the laws in its own proofs, as the programs in tests/relying/,
-tests/relying_nested/ and tests/relying_threshold/ do.
+Your own program can rely on them. It can use the four functions' claims and the laws in its own
+proofs, as the programs in tests/relying/, tests/relying_nested/ and tests/relying_threshold/ do.
+It can also call any of them under `must not panic`, as the one in tests/relying_all/ does.
 
 ## What's only tested
 
